@@ -1,0 +1,59 @@
+// The offer of a ride, which may be a trick.
+import random { Rng }
+import ./signs { Sign, sign_for }
+import ./temper { Mood, Trust, honesty }
+
+// The luck in a decision. A low whim leans toward honesty.
+pub type Whim = Int where 0 <= it < 100
+
+// Only this file can make an Offer, and nothing changes one once it's made.
+pub type Offer {
+  pub readonly is_honest: Bool,
+  pub readonly ears: Sign,
+  pub readonly tail: Sign,
+  pub readonly weight: Sign,
+}
+  claim @ears.part == :ears and @tail.part == :tail and @weight.part == :weight
+  // Every false offer shows at least two warning signs.
+  claim @is_honest or warnings_among(@ears, @tail, @weight) >= 2
+  // Nobody who counts the signs correctly is led to refuse an honest ride.
+  claim not @is_honest or warnings_among(@ears, @tail, @weight) <= 1
+
+fn warnings_among(ears: Sign, tail: Sign, weight: Sign) -> Int {
+  Int(ears.is_warning) + Int(tail.is_warning) + Int(weight.is_warning)
+}
+
+pub fn Offer.warnings(self) -> Int { warnings_among(@ears, @tail, @weight) }
+
+pub fn Offer.signs(self) -> List<Sign> { [@ears, @tail, @weight] }
+
+pub fn means_well(trust: Trust, mood: Mood, whim: Whim) -> Bool { whim < honesty(trust, mood) }
+
+// The kelpie makes up its mind first, and its body follows. `rng` only picks which signs show.
+pub fn Offer.decide(trust: Trust, mood: Mood, whim: Whim, edit rng: Rng) -> Offer {
+  claim result.is_honest == means_well(trust, mood, whim)
+
+  is_honest = means_well(trust, mood, whim)
+
+  // One part may disagree with the other two, so no single sign is enough to go by. If this is 3,
+  // they all agree.
+  odd_one = rng.below(4)
+  Offer {
+    is_honest,
+    ears: sign_for(:ears, is_honest == (odd_one == 0), rng.chance(0.5)),
+    tail: sign_for(:tail, is_honest == (odd_one == 1), rng.chance(0.5)),
+    weight: sign_for(:weight, is_honest == (odd_one == 2), rng.chance(0.5)),
+  }
+}
+
+// Winning its trust or sweetening its mood never turns an honest offer into a trick.
+pub proof fn kindness_never_backfires(less: Trust, more: Trust, mood: Mood, whim: Whim) {
+  claim if less <= more and means_well(less, mood, whim) {
+    means_well(more, mood, whim) and means_well(more, temper.sweetened(mood), whim)
+  }
+}
+
+// The page shows trust and mood, so they mustn't give the answer away.
+pub proof fn either_is_possible(trust: Trust, mood: Mood) {
+  claim means_well(trust, mood, 0) and not means_well(trust, mood, 99)
+}
