@@ -1,0 +1,48 @@
+// The person on the beach.
+import ./pressure { Heading, Pace }
+import ./shore
+import ./vector { Vector, xy }
+
+// Nobody can walk nearer than this to the middle of the kelpie.
+const elbow_room = 1.8
+
+// What the controls ask for. Only the direction of `direction` matters, and zero is standing still.
+pub data Intent {
+  direction: Vector = Vector {},
+  pace: Pace = :walk,
+  is_looking: Bool = false,
+  holds_brush: Bool = false,
+}
+
+pub data Player {
+  position: Vector = xy(-3.5, 2.0),
+  velocity: Vector = Vector {},
+  intent: Intent = Intent {},
+}
+
+pub fn Player.walk(edit self, intent: Intent, kelpie_at: Vector, seconds: F64) {
+  step = intent.direction.resized(intent.pace.meters_a_second * seconds)
+  next = shore.on_beach(around(kelpie_at, @position, @position + step))
+  @velocity = (next - @position) / seconds
+  @position = next
+  @intent = intent
+}
+
+// Turns aside a step that would go into the kelpie. If it has come too close by itself, the player
+// isn't pushed back, since that would count as backing away.
+fn around(kelpie_at: Vector, from: Vector, to: Vector) -> Vector {
+  room = min(elbow_room, (from - kelpie_at).length())
+  if (to - kelpie_at).length() >= room { to } else { kelpie_at + (to - kelpie_at).resized(room) }
+}
+
+pub fn Player.heading(self, kelpie_at: Vector) -> Heading {
+  closing_speed = @velocity.dot((kelpie_at - @position).resized(1.0))
+  threshold = 0.4 * @intent.pace.meters_a_second
+  if closing_speed > threshold {
+    :toward
+  } else if closing_speed < -threshold {
+    :away
+  } else {
+    :neither
+  }
+}
