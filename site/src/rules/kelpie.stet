@@ -127,3 +127,11 @@ pub fn Kelpie.act(
   speed = min(amble_speed, (target - @position).length() * 1000.0 / F64(@bout_left_ms))
   _ = @step_to(target, speed, F64(ms) / 1000.0)
 }
+
+// Halts and turns to the player. It stands for a moment before it tries anything else.
+pub fn Kelpie.settle(edit self, player: Player) {
+  @face(player.position)
+  @velocity = Vector {}
+  @behavior = :stand
+  @bout_left_ms = 1200
+}

@@ -1,0 +1,182 @@
+// One evening on the beach, from the kelpie's coming ashore until dark.
+import random { Rng }
+import ./bond { Bond }
+import ./habits { Behavior, full_strength }
+import ./kelpie { Kelpie, Nerves }
+import ./player { Intent, Player }
+import ./pressure { Tension, noticed_pressure }
+import ./temper { Mood }
+import ./vector { xy }
+
+// The light only fades while the player is free to work.
+pub const daylight_ms = 70_000
+
+// Pressure beyond its tolerance builds alarm, and at this much the kelpie bolts.
+const bolting_alarm = 45_000
+
+// It comes ashore this many meters from the player, where it feels next to nothing.
+const landing_gap = 7.0
+
+// This far out, the water is over its ears.
+const deep_water = -5.0
+
+pub type Phase = waiting | arriving | working | bolting | leaving | over
+
+// What one release taught.
+pub data Lesson { behavior: Behavior, gain: Int }
+
+pub data Evening {
+  bond: Bond,
+  trust_at_dusk: Int,
+  mood: Mood,
+  phase: Phase,
+  kelpie: Kelpie,
+  rng: Rng,
+  player: Player = Player {},
+  tension: Tension = Tension {},
+  alarm: Int = 0,
+  elapsed_ms: Int = 0,
+  lessons: List<Lesson> = [],
+}
+
+// The scene before play, with the kelpie watching from the shallows.
+pub fn Evening.awaited(bond: Bond) -> Evening {
+  kelpie = Kelpie { position: xy(0.5, -0.6) }
+  Evening {
+    bond,
+    trust_at_dusk: bond.trust,
+    mood: :curious,
+    phase: :waiting,
+    kelpie,
+    rng: random.new(0),
+  }
+}
+
+pub fn Evening.begin(take bond: Bond, seed: Int) -> Evening {
+  var rng = random.new(seed)
+  mood = if bond.evenings == 0 { Mood.impish } else { Mood.all[rng.below(Mood.all.size)] }
+  bond.evenings += 1
+  bond.habits.sleep()
+  kelpie = Kelpie { position: xy(5.0, deep_water) }
+  Evening { trust_at_dusk: bond.trust, bond, mood, phase: :arriving, kelpie, rng }
+}
+
+pub fn Evening.tolerance(self) -> Int { temper.tolerance(@bond.trust, @mood) }
+
+pub fn Evening.nerves(self) -> Nerves {
+  if @tension.pressure > @tolerance() { return :afraid }
+  if @tension.pressure >= noticed_pressure { :pressed } else { :at_ease }
+}
+
+// How far the light has gone, from 0 at dusk to 1 at dark.
+pub fn Evening.darkness(self) -> F64 { min(1.0, F64(@elapsed_ms) / F64(daylight_ms)) }
+
+// How much a behavior has been strengthened this evening.
+pub fn Evening.taught(self, behavior: Behavior) -> Int {
+  @lessons.filter(lesson => lesson.behavior == behavior).sum(lesson => lesson.gain)
+}
+
+// Lets a moment pass, and returns what was learned if the player released the pressure in it.
+pub fn Evening.advance(edit self, intent: Intent, ms: Int) -> Lesson? {
+  require ms > 0
+  spec before = old @bond.habits
+  spec doing = old @kelpie.behavior
+
+  // Releasing pressure strengthens only the behavior happening at that moment.
+  claim every other: Behavior {
+    other == doing or @bond.habits.strength(other) == before.strength(other)
+  }
+
+  claim if result is some(lesson) {
+    lesson.behavior == doing
+      and @bond.habits.strength(doing) == before.strength(doing) + lesson.gain
+      and (lesson.gain > 0 or before.strength(doing) == full_strength)
+  }
+
+  // It never learns anything behind the player's back, or from pressure that it hadn't felt.
+  claim if result is none { @bond.habits == before } else { (old @tension).is_ready() }
+
+  if @phase == :working { return @work(intent, ms) }
+  seconds = F64(ms) / 1000.0
+  @walk(intent, seconds)
+  @travel(seconds)
+  none
+}
+
+fn Evening.walk(edit self, intent: Intent, seconds: F64) {
+  holds_brush = intent.holds_brush and @bond.allows_brush()
+  @player.walk(Intent { ..intent, holds_brush }, @kelpie.position, seconds)
+}
+
+// Moves the kelpie between the loch and the beach.
+fn Evening.travel(edit self, seconds: F64) {
+  ahead = @kelpie.position.x + @kelpie.facing * 2.0
+  match @phase {
+    :arriving => if @kelpie.run_to(@kelpie.place_beside(@player, landing_gap), 1.9, seconds) {
+      @resume_work()
+    }
+    :bolting => {
+      _ = @kelpie.run_to(xy(ahead, deep_water), 4.5, seconds)
+      if @kelpie.position.y < -3.0 { @phase = :arriving }
+    }
+    :leaving => {
+      _ = @kelpie.run_to(xy(ahead, 2.0 * deep_water), 2.0, seconds)
+      if @kelpie.position.y < deep_water { @phase = :over }
+    }
+    else => {}
+  }
+}
+
+fn Evening.resume_work(edit self) {
+  @kelpie.settle(@player)
+  @phase = :working
+}
+
+// Whatever pressure was on is forgotten, since the player didn't release it.
+fn Evening.break_off(edit self, phase: Phase) {
+  @phase = phase
+  @tension = Tension {}
+  @alarm = 0
+}
+
+// The player moves first, so a release is credited to the behavior that they were looking at.
+fn Evening.work(edit self, intent: Intent, ms: Int) -> Lesson? {
+  before = @kelpie.sense(@player).pressure()
+  @walk(intent, F64(ms) / 1000.0)
+  after = @kelpie.sense(@player).pressure()
+  lesson = if @tension.feel(before, after, ms) { some(@learn()) } else { none }
+
+  @kelpie.act(@bond.habits, @nerves(), @player, ms, edit @rng)
+  @alarm = max(0, @alarm + ms * alarm_rate(after - @tolerance()))
+  @elapsed_ms += ms
+  if @alarm >= bolting_alarm { @bolt() } else if @elapsed_ms >= daylight_ms { @break_off(:leaving) }
+
+  lesson
+}
+
+// A little too much pressure leaves a few seconds to back off, but a charge leaves none.
+fn alarm_rate(excess: Int) -> Int {
+  if excess > 0 { 10 + excess * excess / 4 } else { -15 }
+}
+
+fn Evening.learn(edit self) -> Lesson {
+  behavior = @kelpie.behavior
+  earlier = @lessons.count(lesson => lesson.behavior == behavior)
+  lesson = Lesson { behavior, gain: @bond.habits.reinforce(behavior, earlier) }
+  @lessons.push(lesson)
+  if behavior.is_lesson {
+    if earlier < 5 { @bond.change_trust(1) }
+    if @lessons.count(other => other.behavior.is_lesson) % 6 == 0 {
+      @mood = temper.sweetened(@mood)
+    }
+  }
+
+  lesson
+}
+
+fn Evening.bolt(edit self) {
+  @bond.change_trust(-5)
+  @mood = :stormy
+  @kelpie.face(@kelpie.position * 2.0 - @player.position)
+  @break_off(:bolting)
+}

@@ -1,0 +1,81 @@
+import ./habits { Habits }
+
+const stare = Intent { is_looking: true }
+const back_away = Intent { is_looking: true, direction: xy(-1.0, 0.0) }
+
+// The kelpie is four meters to the player's right, and keeps up `behavior` for a minute.
+fn at_work(behavior: Behavior, bond: Bond = Bond { trust: 20 }) -> Evening {
+  kelpie = Kelpie { position: xy(0.5, 2.0), behavior, bout_left_ms: 60_000 }
+  Evening { ..Evening.begin(bond, 1), phase: :working, kelpie }
+}
+
+fn Evening.run(edit self, intent: Intent, ms: Int) {
+  for _ in 0..ms / 20 { _ = @advance(intent, 20) }
+}
+
+test "backing away or looking away teaches whatever it was doing" {
+  behavior: Behavior = each(:approach, :stand, :graze, :shy, :rear)
+  var evening = at_work(behavior)
+  evening.run(stare, 2000)
+  expect evening.bond.habits == Habits {}
+  evening.run(each(back_away, Intent {}), 1000)
+  expect evening.lessons == [Lesson { behavior, gain: 8 }]
+  expect evening.bond.trust == (if behavior.is_lesson { 21 } else { 20 })
+}
+
+test "a release in the last instant of a bout goes to that bout" {
+  var evening = at_work(:rear)
+  evening.run(stare, 2000)
+  evening.kelpie.bout_left_ms = 1
+  expect evening.advance(back_away, 20) == Lesson { behavior: :rear, gain: 8 }
+  expect evening.kelpie.behavior != :rear
+}
+
+test "a late release does nothing for the behavior that has just ended" {
+  var evening = at_work(:stand)
+  evening.run(stare, 2000)
+  evening.kelpie.behavior = :graze
+  evening.run(back_away, 20)
+  expect evening.bond.habits == Habits { graze: 28 }
+}
+
+test "six good releases sweeten its mood" {
+  var evening = at_work(:stand)
+  for _ in 0..6 {
+    expect evening.mood == :impish
+    evening.run(stare, 2000)
+    evening.run(Intent {}, 100)
+  }
+
+  expect evening.mood == :curious and evening.taught(:stand) == 28 and evening.bond.trust == 25
+}
+
+test "a player who never eases off teaches nothing" (seed: u8) {
+  var evening = Evening.begin(Bond {}, seed)
+  evening.run(Intent { ..stare, direction: xy(1.0, 0.0) }, 6000)
+  evening.run(stare, 20_000)
+  expect evening.lessons == []
+}
+
+test "striding at it frightens it into the loch, and it comes back" {
+  var evening = at_work(:stand)
+  evening.run(Intent { ..stare, direction: xy(1.0, 0.0), pace: :stride }, 1000)
+  expect evening.phase == :bolting and evening.mood == :stormy and evening.bond.trust == 15
+  evening.run(Intent {}, 8000)
+  expect evening.phase == :working and evening.lessons == []
+}
+
+test "the brush stays in its pocket until the kelpie has learned to stand" {
+  stand: habits.Strength = each(79, 80)
+  var evening = at_work(:stand, bond: Bond { habits: Habits { stand } })
+  evening.run(Intent { holds_brush: true }, 20)
+  expect evening.player.intent.holds_brush == (stand == 80)
+}
+
+test "it goes home at dark" {
+  var evening = Evening { ..at_work(:stand), elapsed_ms: daylight_ms - 100 }
+  evening.run(Intent {}, 100)
+  expect evening.phase == :leaving
+  evening.run(Intent {}, 5000)
+  expect evening.phase == :over
+}
