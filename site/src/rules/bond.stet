@@ -1,14 +1,43 @@
 // What lasts between the player and the kelpie from one evening to the next.
 import ./habits { Behavior, Habits }
+import ./rides { Verdict }
+import ./signs { Sign }
 import ./temper { Trust }
+
+// The kelpie needs this much trust before it will carry anyone across the loch.
+pub const crossing_trust = 75
 
 pub data Bond {
   // This counts the evenings that have begun.
   evenings: u32 = 0,
   trust: Trust = 0,
   habits: Habits = Habits {},
+  known_signs: List<Sign> = [],
+  offers: u32 = 0,
+  offers_read_right: u32 = 0,
+  soakings: u32 = 0,
+  has_crossed: Bool = false,
 }
 
 pub fn Bond.change_trust(edit self, change: i8) { @trust = (@trust + Int(change)).clamp(0, 100) }
 
 pub fn Bond.allows_brush(self) -> Bool { @habits.has_learned(:stand) }
+
+// Whether its next honest ride would cross the loch.
+pub fn Bond.is_gentle(self) -> Bool {
+  @trust >= crossing_trust
+    and @habits.has_learned(:approach)
+    and @habits.has_learned(:stand)
+    and @habits.has_learned(:accept_brush)
+}
+
+pub fn Bond.remember(edit self, verdict: Verdict) {
+  @change_trust(verdict.outcome.trust_change)
+  @offers += 1
+  if verdict.outcome is not (:soaked | :snubbed) { @offers_read_right += 1 }
+  if verdict.outcome == :soaked { @soakings += 1 }
+  if verdict.outcome == :crossed { @has_crossed = true }
+  for sign in verdict.offer.signs() {
+    if not @known_signs.has(sign) { @known_signs.push(sign) }
+  }
+}

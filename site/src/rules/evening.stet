@@ -3,10 +3,12 @@ import random { Rng }
 import ./bond { Bond }
 import ./habits { Behavior, full_strength }
 import ./kelpie { Kelpie, Nerves }
+import ./offer { Offer }
 import ./player { Intent, Player }
 import ./pressure { Tension, noticed_pressure }
+import ./rides { Verdict }
 import ./temper { Mood }
-import ./vector { xy }
+import ./vector { Vector, xy }
 
 // The light only fades while the player is free to work.
 pub const daylight_ms = 70_000
@@ -20,7 +22,25 @@ const landing_gap = 7.0
 // This far out, the water is over its ears.
 const deep_water = -5.0
 
-pub type Phase = waiting | arriving | working | bolting | leaving | over
+pub type Phase =
+  | waiting
+  | arriving
+  | working
+  | bolting
+  // It has made up its mind, and is walking over to make the offer.
+  | sidling(Offer)
+  | offering(Offer)
+  | riding(verdict: Verdict, goal: Vector)
+  | judged(Verdict)
+  | leaving
+  | over
+
+pub fn Phase.verdict(self) -> Verdict? {
+  match self {
+    :riding(verdict, _) | :judged(verdict) => verdict
+    else => none
+  }
+}
 
 // What one release taught.
 pub data Lesson { behavior: Behavior, gain: Int }
@@ -36,6 +56,7 @@ pub data Evening {
   tension: Tension = Tension {},
   alarm: Int = 0,
   elapsed_ms: Int = 0,
+  last_offer_ms: Int? = none,
   lessons: List<Lesson> = [],
 }
 
@@ -96,10 +117,23 @@ pub fn Evening.advance(edit self, intent: Intent, ms: Int) -> Lesson? {
   // It never learns anything behind the player's back, or from pressure that it hadn't felt.
   claim if result is none { @bond.habits == before } else { (old @tension).is_ready() }
 
-  if @phase == :working { return @work(intent, ms) }
+  // An offer that's showing was decided at an earlier moment, and hasn't changed since.
+  claim if @phase is :offering(offer) {
+    old @phase == :sidling(offer) or old @phase == :offering(offer)
+  }
+
   seconds = F64(ms) / 1000.0
-  @walk(intent, seconds)
-  @travel(seconds)
+  match copy @phase {
+    :working => return @work(intent, ms)
+    :arriving | :bolting | :leaving => {
+      @walk(intent, seconds)
+      @travel(seconds)
+    }
+    :sidling(offer) => rides.sidle(edit self, offer, seconds)
+    :riding(verdict, goal) => rides.ride(edit self, verdict, goal, seconds)
+    :waiting | :offering(_) | :judged(_) | :over => {}
+  }
+
   none
 }
 
@@ -127,13 +161,13 @@ fn Evening.travel(edit self, seconds: F64) {
   }
 }
 
-fn Evening.resume_work(edit self) {
+pub fn Evening.resume_work(edit self) {
   @kelpie.settle(@player)
   @phase = :working
 }
 
 // Whatever pressure was on is forgotten, since the player didn't release it.
-fn Evening.break_off(edit self, phase: Phase) {
+pub fn Evening.break_off(edit self, phase: Phase) {
   @phase = phase
   @tension = Tension {}
   @alarm = 0
@@ -146,10 +180,17 @@ fn Evening.work(edit self, intent: Intent, ms: Int) -> Lesson? {
   after = @kelpie.sense(@player).pressure()
   lesson = if @tension.feel(before, after, ms) { some(@learn()) } else { none }
 
+  is_between_bouts = @kelpie.bout_left_ms <= ms
   @kelpie.act(@bond.habits, @nerves(), @player, ms, edit @rng)
   @alarm = max(0, @alarm + ms * alarm_rate(after - @tolerance()))
   @elapsed_ms += ms
-  if @alarm >= bolting_alarm { @bolt() } else if @elapsed_ms >= daylight_ms { @break_off(:leaving) }
+  if @alarm >= bolting_alarm {
+    @bolt()
+  } else if @elapsed_ms >= daylight_ms {
+    @break_off(:leaving)
+  } else if is_between_bouts and rides.is_due(self) {
+    rides.plan_offer(edit self)
+  }
 
   lesson
 }

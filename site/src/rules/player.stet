@@ -46,3 +46,9 @@ pub fn Player.heading(self, kelpie_at: Vector) -> Heading {
     :neither
   }
 }
+
+// Stops, puts the brush away and looks up.
+pub fn Player.halt(edit self) {
+  @velocity = Vector {}
+  @intent = Intent { is_looking: true }
+}

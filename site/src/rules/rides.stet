@@ -1,0 +1,110 @@
+// The course of an offer, from the kelpie's sidling up to the end of the ride.
+import ./evening { Evening }
+import ./offer { Offer }
+import ./shore
+import ./vector { Vector, xy }
+
+// It makes its offer from this many meters off, so that the whole of it can be seen.
+const offering_gap = 2.8
+
+pub table Outcome | trust_change: i8 | ends_evening: Bool {
+  soaked          | -6               | true
+  saw_through     | 3                | false
+  snubbed         | -3               | false
+  carried         | 6                | false
+  crossed         | 10               | true
+}
+
+pub table outcome_of(is_accepted: Bool, is_honest: Bool, is_gentle: Bool) -> Outcome {
+  true  | false | _     => :soaked
+  false | false | _     => :saw_through
+  false | true  | _     => :snubbed
+  true  | true  | false => :carried
+  true  | true  | true  => :crossed
+}
+
+// Nobody is soaked without having had two warnings and climbed on anyway.
+pub proof fn soakings_are_fair(offer: Offer, is_accepted: Bool, is_gentle: Bool) {
+  claim (outcome_of(is_accepted, offer.is_honest, is_gentle) == :soaked)
+    == (is_accepted and offer.warnings() >= 2)
+}
+
+// An offer that has been answered.
+pub data Verdict { offer: Offer, outcome: Outcome }
+
+// The first offer comes 25 seconds into the very first evening. A gentle kelpie has nothing left to
+// learn, so it offers more often.
+pub fn is_due(evening: Evening) -> Bool {
+  gap_ms = if evening.bond.is_gentle() { 12_000 } else { 35_000 }
+  evening.elapsed_ms >= (evening.last_offer_ms.map(ms => ms + gap_ms) else min(gap_ms, 25_000))
+}
+
+pub fn plan_offer(edit evening: Evening) {
+  whim = evening.rng.below(100)
+  offer = Offer.decide(evening.bond.trust, evening.mood, whim, edit evening.rng)
+  evening.last_offer_ms = evening.elapsed_ms
+  evening.player.halt()
+  evening.break_off(:sidling(offer))
+}
+
+pub fn sidle(edit evening: Evening, offer: Offer, seconds: F64) {
+  place = evening.kelpie.place_beside(evening.player, offering_gap)
+  if evening.kelpie.run_to(place, 1.9, seconds) {
+    evening.kelpie.settle(evening.player)
+    evening.phase = :offering(offer)
+  }
+}
+
+// Does nothing unless an offer is waiting for its answer.
+pub fn answer(edit evening: Evening, is_accepted: Bool) {
+  // The answer is judged by the offer that was shown, whatever the kelpie feels by now.
+  claim if old evening.phase is :offering(shown) {
+    evening.phase.verdict() == Verdict {
+      offer: shown,
+      outcome: outcome_of(is_accepted, shown.is_honest, (old evening.bond).is_gentle()),
+    }
+  } else {
+    identical(evening, old evening)
+  }
+
+  claim evening.bond.habits == old evening.bond.habits
+
+  :offering(offer) = evening.phase else return
+  outcome = outcome_of(is_accepted, offer.is_honest, evening.bond.is_gentle())
+  verdict = Verdict { offer, outcome }
+  evening.bond.remember(verdict)
+  evening.phase = if is_accepted {
+    :riding(verdict, destination(outcome, evening.kelpie.position))
+  } else {
+    :judged(verdict)
+  }
+}
+
+fn destination(outcome: Outcome, from: Vector) -> Vector {
+  way = if from.x > 0.0 { -1.0 } else { 1.0 }
+  match outcome {
+    :soaked => xy(from.x + way * 7.0, -2.6)
+    :crossed => xy(from.x + way * 24.0, -7.0)
+    else => shore.in_range(xy(from.x + way * 10.0, 0.0))
+  }
+}
+
+pub fn ride(edit evening: Evening, verdict: Verdict, goal: Vector, seconds: F64) {
+  speed = if verdict.outcome == :soaked { 4.5 } else { 3.0 }
+  has_arrived = evening.kelpie.run_to(goal, speed, seconds)
+  evening.player.position = evening.kelpie.position
+  if not has_arrived { return }
+
+  // A trick pitches the rider over its head, and an honest ride sets them down on the beach.
+  ahead = xy(evening.kelpie.facing * offering_gap, 0.0)
+  if verdict.outcome == :soaked { evening.player.position += ahead }
+  if verdict.outcome == :carried { evening.player.position -= ahead }
+  evening.kelpie.settle(evening.player)
+  evening.phase = :judged(verdict)
+}
+
+// Goes on from a verdict that the player has read.
+pub fn carry_on(edit evening: Evening) {
+  :judged(verdict) = evening.phase else return
+  if verdict.outcome.ends_evening { evening.phase = :over } else { evening.resume_work() }
+}

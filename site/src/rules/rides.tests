@@ -1,0 +1,75 @@
+import random
+import ./bond { Bond }
+import ./habits { Habits }
+import ./player { Intent }
+import ./temper
+
+const schooled = Habits { approach: 80, stand: 80, accept_brush: 80 }
+
+fn offered(is_honest: Bool, bond: Bond) -> Evening {
+  var rng = random.new(1)
+  offer = Offer.decide(bond.trust, :curious, if is_honest { 0 } else { 99 }, edit rng)
+  Evening { ..Evening.begin(bond, 1), phase: :offering(offer) }
+}
+
+fn wait(edit evening: Evening, seconds: Int) {
+  for _ in 0..seconds * 20 { _ = evening.advance(Intent {}, 50) }
+}
+
+test "it offers a ride early on the first evening, and waits for an answer" (seed: u8) {
+  var evening = Evening.begin(Bond {}, seed)
+  wait(edit evening, 100)
+  expect evening.phase is :offering(_) and 25_000 <= evening.elapsed_ms < 29_000
+}
+
+fn honest_of_500(trust: temper.Trust, mood: temper.Mood) -> Int {
+  var count = 0
+  for seed in 0..500 {
+    var evening = Evening { ..Evening.begin(Bond { trust }, seed), mood }
+    plan_offer(edit evening)
+    if evening.phase is :sidling(offer) and offer.is_honest { count += 1 }
+  }
+
+  count
+}
+
+test "an offer goes by the trust and the mood of the moment" {
+  expect honest_of_500(0, :stormy) < 25
+  expect 90 < honest_of_500(0, :placid) < 150
+  expect 230 < honest_of_500(100, :stormy) < 290
+}
+
+test "each answer has its own consequence, and only the first counts" {
+  (is_honest, is_accepted, trust, read_right, is_over) = each(
+    (false, true, 44, 0, true),
+    (false, false, 53, 1, false),
+    (true, false, 47, 0, false),
+    (true, true, 56, 1, false),
+  )
+
+  var evening = offered(is_honest, Bond { trust: 50 })
+  answer(edit evening, is_accepted)
+  answer(edit evening, not is_accepted)
+  wait(edit evening, 10)
+  carry_on(edit evening)
+  expect evening.bond.trust == trust and evening.bond.known_signs.size == 3
+  expect evening.bond.offers == 1 and evening.bond.offers_read_right == read_right
+  expect evening.bond.soakings == Int(is_over)
+  expect if is_over { evening.phase == :over } else { evening.phase == :working }
+  expect (evening.player.position == shore.on_beach(evening.player.position)) == (not is_over)
+}
+
+fn crosses(is_honest: Bool, bond: Bond) -> Bool {
+  var evening = offered(is_honest, bond)
+  answer(edit evening, true)
+  evening.bond.has_crossed
+}
+
+test "crossing the loch takes every lesson, enough trust and an honest offer" {
+  expect crosses(true, Bond { trust: 75, habits: schooled })
+  expect not crosses(false, Bond { trust: 75, habits: schooled })
+  expect not crosses(true, Bond { trust: 74, habits: schooled })
+  expect not crosses(true, Bond { trust: 75, habits: Habits { ..schooled, approach: 79 } })
+  expect not crosses(true, Bond { trust: 75, habits: Habits { ..schooled, stand: 79 } })
+  expect not crosses(true, Bond { trust: 75, habits: Habits { ..schooled, accept_brush: 79 } })
+}
