@@ -1,0 +1,67 @@
+// The picture is a flat stage, measured in centimeters, with y running down from the water's edge.
+// The camera pans and zooms over it.
+import browser
+import ../rules/evening { Evening }
+import ../rules/vector { Vector, xy }
+import ./paint { Pen }
+
+pub const horizon = -170.0
+
+// A meter inland is this far down the stage.
+const foreshortening = 45.0
+
+// Where a place on the beach or the loch is drawn.
+pub fn on_stage(place: Vector) -> Vector {
+  down = place.y * foreshortening
+  xy(place.x * 100.0, if down >= 0.0 { down } else { down / (1.0 + down / horizon) })
+}
+
+// How large something at that place is drawn.
+pub fn size_at(place: Vector) -> F64 {
+  if place.y >= 0.0 { 1.0 + 0.03 * place.y } else { 1.0 / (1.0 - place.y / 12.0) }
+}
+
+// `focus` is the point of the stage in the middle of the window, and `zoom` is in pixels a
+// centimeter.
+pub data Camera { focus: Vector, zoom: F64, window: Vector }
+
+// Frames the player and the kelpie, leaving room for the controls below them.
+pub fn Camera.framing(evening: Evening, window: Vector) -> Camera {
+  kelpie = on_stage(evening.kelpie.position)
+  player = on_stage(evening.player.position)
+  width = (kelpie.x - player.x).abs() + 380.0
+  zoom = min(window.x / width, window.y / max(660.0, 420.0 + width * 0.4))
+  middle = xy(
+    (kelpie.x + player.x) / 2.0 + (kelpie.x - player.x).clamp(-40.0, 40.0),
+    max(player.y, kelpie.y),
+  )
+  Camera { focus: middle - xy(0.0, 0.17 * window.y / zoom), zoom, window }
+}
+
+pub fn Camera.drift_toward(edit self, goal: Camera, seconds: F64) {
+  share = if @window == goal.window { paint.easing(2.5, seconds) } else { 1.0 }
+  @focus += (goal.focus - @focus) * share
+  @zoom += (goal.zoom - @zoom) * share
+  @window = goal.window
+}
+
+pub fn Camera.pixel_of(self, point: Vector) -> Vector { (point - @focus) * @zoom + @window / 2.0 }
+
+pub fn Camera.point_at(self, pixel: Vector) -> Vector { (pixel - @window / 2.0) / @zoom + @focus }
+
+// The place on the beach that a pixel shows.
+pub fn Camera.place_at(self, pixel: Vector) -> Vector {
+  point = @point_at(pixel)
+  xy(point.x / 100.0, point.y / foreshortening)
+}
+
+pub fn Camera.shows(self, x: F64, margin: F64) -> Bool {
+  (x - @focus.x).abs() < @window.x / 2.0 / @zoom + margin
+}
+
+// Makes the pen draw in the stage's units.
+pub fn Camera.aim(self, pen: Pen) {
+  origin = @pixel_of(Vector {})
+  pen.translate(origin.x, origin.y)
+  pen.scale(@zoom, @zoom)
+}

@@ -1,0 +1,30 @@
+// The whole picture. It follows an evening smoothly, and never changes one.
+import browser
+import ../rules/evening { Evening }
+import ../rules/vector { Vector }
+import ./backdrop
+import ./beach
+import ./camera { Camera }
+import ./paint { Pen }
+
+pub data Scene { camera: Camera, time: F64 = 0.0, darkness: F64 = 0.0 }
+
+pub fn Scene.new(evening: Evening, window: Vector) -> Scene {
+  Scene { camera: Camera.framing(evening, window) }
+}
+
+pub fn Scene.follow(edit self, evening: Evening, window: Vector, seconds: F64) {
+  @time += seconds
+  @darkness += (evening.darkness() - @darkness) * paint.easing(1.5, seconds)
+  @camera.drift_toward(Camera.framing(evening, window), seconds)
+}
+
+pub fn Scene.draw(self, pen: Pen) {
+  pen.save()
+  pen.line_cap = :round
+  pen.line_join = :round
+  backdrop.draw(pen, @camera, @darkness, @time)
+  @camera.aim(pen)
+  beach.draw(pen, @camera, @darkness, @time)
+  pen.restore()
+}

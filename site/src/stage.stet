@@ -1,0 +1,50 @@
+// The canvas, which fills the window.
+import browser
+import ./art/scene { Scene }
+import ./game
+import ./rules/vector { Vector, xy }
+
+var picture = Scene(game.tonight, window_size())
+
+fn window_size() -> Vector {
+  (width, height) = Window.size()
+  xy(F64(max(width, 1)), F64(max(height, 1)))
+}
+
+// Gives the canvas a pixel for each of the screen's, up to a point, and returns how many that is
+// for each of the page's.
+fn fit(canvas: HTMLCanvasElement, size: Vector) -> F64 {
+  density = min(window.device_pixel_ratio, 2.0)
+  (width, height) = ((size.x * density).to_int_clamped(), (size.y * density).to_int_clamped())
+  if canvas.width != width or canvas.height != height {
+    canvas.width = width
+    canvas.height = height
+  }
+
+  density
+}
+
+fn animate(canvas: HTMLCanvasElement) {
+  pen = canvas.get_context("2d") else return
+  var last_frame = await Window.next_frame()
+  loop {
+    now = await Window.next_frame()
+
+    // A hidden tab gets no frames, so a long gap counts as a short one.
+    ms = (now.floor() - last_frame.floor()).to_int_clamped(0, 250)
+    last_frame = now
+    @picture.follow(game.tonight, window_size(), F64(ms) / 1000.0)
+    density = fit(canvas, window_size())
+    pen.set_transform(density, 0, 0, density, 0, 0)
+    @picture.draw(pen)
+  }
+}
+
+pub view Stage() {
+  <canvas
+    id="stage"
+    role="img"
+    aria-label="The shore of a loch at dusk"
+    on.mount={await animate(element)}
+  ></canvas>
+}
