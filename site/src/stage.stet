@@ -36,7 +36,7 @@ fn animate(canvas: HTMLCanvasElement) {
     @picture.follow(game.tonight, window_size(), F64(ms) / 1000.0)
     density = fit(canvas, window_size())
     pen.set_transform(density, 0, 0, density, 0, 0)
-    @picture.draw(pen)
+    @picture.draw(pen, game.tonight)
   }
 }
 

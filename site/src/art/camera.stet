@@ -65,3 +65,10 @@ pub fn Camera.aim(self, pen: Pen) {
   pen.translate(origin.x, origin.y)
   pen.scale(@zoom, @zoom)
 }
+
+// Makes the pen draw something that stands at `place`. `facing` is 1 for the right, and -1 for the
+// left.
+pub fn stand_at(pen: Pen, place: Vector, facing: F64) {
+  pen.translate(on_stage(place).x, on_stage(place).y)
+  pen.scale(size_at(place) * facing, size_at(place))
+}

@@ -82,3 +82,31 @@ pub fn line(pen: Pen, points: [Vector], width: F64, color: Str) {
   curve_through(pen, points)
   pen.stroke()
 }
+
+// Fills a tapering bar that has round ends, in the pen's current color.
+pub fn limb(pen: Pen, from: Vector, from_radius: F64, to: Vector, to_radius: F64) {
+  angle = (to.y - from.y).atan2(to.x - from.x)
+  flare = ((from_radius - to_radius) / max(1.0, (to - from).length())).clamp(-1.0, 1.0).acos()
+  pen.begin_path()
+  pen.arc(from.x, from.y, from_radius, angle + flare, angle - flare + tau)
+  pen.arc(to.x, to.y, to_radius, angle - flare, angle + flare)
+  pen.fill()
+}
+
+// Fills a frond of weed that follows `spine`, and comes to a point.
+pub fn frond(pen: Pen, spine: [Vector], half_width: F64, color: Str) {
+  var left = List<Vector>(), right = List<Vector>()
+  for index, point in spine {
+    along = F64(index) / F64(spine.size - 1)
+    direction = spine[min(index + 1, spine.size - 1)] - spine[max(index - 1, 0)]
+    side = direction.perpendicular().resized(half_width * (0.7 + 2.4 * along) * (1.0 - along))
+    left.push(point + side)
+    right.push(point - side)
+  }
+
+  pen.fill_style = color
+  pen.begin_path()
+  curve_through(pen, left)
+  curve_through(pen, right.reversed())
+  pen.fill()
+}

@@ -5,9 +5,15 @@ import ../rules/vector { Vector }
 import ./backdrop
 import ./beach
 import ./camera { Camera }
+import ./creature { Creature }
 import ./paint { Pen }
 
-pub data Scene { camera: Camera, time: F64 = 0.0, darkness: F64 = 0.0 }
+pub data Scene {
+  camera: Camera,
+  creature: Creature = Creature {},
+  time: F64 = 0.0,
+  darkness: F64 = 0.0,
+}
 
 pub fn Scene.new(evening: Evening, window: Vector) -> Scene {
   Scene { camera: Camera.framing(evening, window) }
@@ -16,15 +22,17 @@ pub fn Scene.new(evening: Evening, window: Vector) -> Scene {
 pub fn Scene.follow(edit self, evening: Evening, window: Vector, seconds: F64) {
   @time += seconds
   @darkness += (evening.darkness() - @darkness) * paint.easing(1.5, seconds)
+  @creature.follow(evening, @time, seconds)
   @camera.drift_toward(Camera.framing(evening, window), seconds)
 }
 
-pub fn Scene.draw(self, pen: Pen) {
+pub fn Scene.draw(self, pen: Pen, evening: Evening) {
   pen.save()
   pen.line_cap = :round
   pen.line_join = :round
   backdrop.draw(pen, @camera, @darkness, @time)
   @camera.aim(pen)
   beach.draw(pen, @camera, @darkness, @time)
+  @creature.draw(pen, evening)
   pen.restore()
 }

@@ -12,3 +12,11 @@ pub fn Vector.dot(self, other: Vector) -> F64 { @x * other.x + @y * other.y }
 pub fn Vector.resized(self, length: F64) -> Vector {
   if @length() < 1e-9 { Vector {} } else { self * (length / @length()) }
 }
+
+// With y pointing down, a positive angle turns clockwise.
+pub fn Vector.turned(self, angle: F64) -> Vector {
+  (sin, cos) = (angle.sin(), angle.cos())
+  xy(@x * cos - @y * sin, @x * sin + @y * cos)
+}
+
+pub fn Vector.perpendicular(self) -> Vector { xy(@y, -@x) }
