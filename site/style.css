@@ -1,7 +1,90 @@
 @import "stet/look";
 
-@palette { color: #e9b96a }
+@palette { color: #e9b96a; gray: cool }
 
-html, body { height: 100%; overflow: hidden; background: #0d1428 }
+:root {
+  --font-heading: "Iowan Old Style", "Palatino Linotype", Palatino, Georgia, "Liberation Serif", serif;
+  --night: #0d1428;
+  --cream: #f4eddc;
+  --mist: #b4bdd6;
+  --gold: #f1c877;
+  --weed: #7fe0c0;
+  --rust: #ff9582;
+  --hairline: rgb(255 255 255 / 0.14);
+}
 
-#stage { position: fixed; inset: 0; width: 100%; height: 100%; touch-action: none }
+html, body { height: 100%; overflow: hidden; background: var(--night) }
+main { color: var(--cream); outline: none }
+h1, h2, h3 { font-family: var(--font-heading); font-weight: 400; letter-spacing: 0 }
+h1, h2, h3, p { margin: 0 }
+strong { color: var(--gold); font-weight: inherit }
+
+#stage { position: fixed; inset: 0; width: 100%; height: 100%; touch-action: none; user-select: none; outline: none }
+
+button { color: var(--cream); background: rgb(255 255 255 / 0.07); border-color: var(--hairline); touch-action: manipulation }
+button:hover { background: rgb(255 255 255 / 0.16) }
+button.primary, button[aria-pressed=true] { color: #241a0c; background: var(--gold); border-color: transparent }
+button kbd { padding: 0 0.3em; font-size: 0.7rem; color: inherit; background: none; border: 1px solid; box-shadow: none; opacity: 0.65 }
+
+.panel {
+  padding: 0.75rem 1rem;
+  background: rgb(11 17 36 / 0.84);
+  border: 1px solid var(--hairline);
+  border-radius: 14px;
+}
+
+/* The title */
+
+.title {
+  position: fixed;
+  inset: 0 auto 0 0;
+  display: grid;
+  align-content: safe center;
+  justify-items: start;
+  gap: min(1.1rem, 2.5vh);
+  width: 60vw;
+  padding: 1rem 13vw 1rem 6vw;
+  overflow: auto;
+  background: linear-gradient(to right, rgb(11 17 36 / 0.88), rgb(11 17 36 / 0.72) 60%, transparent);
+}
+
+.title h1 { font-size: clamp(2.4rem, min(7vw, 13vh), 6.5rem); line-height: 1 }
+.title h1 small { display: block; font-size: 0.55em; font-style: italic; color: var(--weed) }
+.title p { max-width: 27em; font: clamp(1rem, 2.8vh, 1.35rem) / 1.45 var(--font-heading) }
+.title .primary { padding: 0.75rem 1.4rem; font-size: 1rem }
+
+@media (orientation: portrait) {
+  .title {
+    inset: auto 0 0;
+    width: auto;
+    gap: 0.7rem;
+    padding: 3rem 1.5rem 1.75rem;
+    background: linear-gradient(transparent, rgb(11 17 36 / 0.85) 25%);
+  }
+  .title p { font-size: 1.05rem }
+}
+
+/* The dock, along the bottom */
+
+.dock {
+  position: fixed;
+  inset: auto 0 0.75rem;
+  display: grid;
+  gap: 0.6rem;
+  width: min(44rem, 100vw - 1rem);
+  max-height: calc(100dvh - 1.5rem);
+  margin-inline: auto;
+  overflow: auto;
+  text-align: center;
+}
+
+.buttons { display: flex; flex-wrap: wrap; justify-content: center; gap: 0.5rem 0.9rem; user-select: none }
+.paces { display: flex; gap: 2px }
+.paces button:not(:first-child) { border-start-start-radius: 0; border-end-start-radius: 0 }
+.paces button:not(:last-child) { border-start-end-radius: 0; border-end-end-radius: 0 }
+
+@media (max-width: 640px), (hover: none) {
+  button kbd { display: none }
+  .buttons { gap: 0.4rem }
+  .buttons button { padding-inline: 0.6rem }
+}

@@ -1,8 +1,17 @@
 // Gentling the Kelpie: a game of pressure and release, on the shore of a loch.
+import ./cards
+import ./controls
+import ./game
 import ./stage { Stage }
 
 view Page() {
-  <main class="dark">
+  <main class="dark" on.keydown={controls.press_key(event)} on.keyup={controls.release_key(event)}>
     <Stage/>
+    if game.tonight.phase == :waiting { <cards.Title/> }
+    if game.is_afoot {
+      <section class="dock panel" aria-label="Controls">
+        <controls.Buttons/>
+      </section>
+    }
   </main>
 }

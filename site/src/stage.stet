@@ -1,7 +1,9 @@
 // The canvas, which fills the window.
 import browser
 import ./art/scene { Scene }
+import ./controls
 import ./game
+import ./narration
 import ./rules/vector { Vector, xy }
 
 var picture = Scene(game.tonight, window_size())
@@ -33,6 +35,7 @@ fn animate(canvas: HTMLCanvasElement) {
     // A hidden tab gets no frames, so a long gap counts as a short one.
     ms = (now.floor() - last_frame.floor()).to_int_clamped(0, 250)
     last_frame = now
+    game.advance(controls.intent(@picture.camera), ms)
     @picture.follow(game.tonight, window_size(), F64(ms) / 1000.0)
     density = fit(canvas, window_size())
     pen.set_transform(density, 0, 0, density, 0, 0)
@@ -44,7 +47,11 @@ pub view Stage() {
   <canvas
     id="stage"
     role="img"
-    aria-label="The shore of a loch at dusk"
+    aria-label={narration.description(game.tonight)}
+    on.pointerdown={controls.press_pointer(event)}
+    on.pointermove={controls.move_pointer(event)}
+    on.pointerup={controls.release_pointer(event)}
+    on.pointercancel={controls.release_pointer(event)}
     on.mount={await animate(element)}
   ></canvas>
 }

@@ -25,8 +25,23 @@ pub fn size_at(place: Vector) -> F64 {
 // centimeter.
 pub data Camera { focus: Vector, zoom: F64, window: Vector }
 
-// Frames the player and the kelpie, leaving room for the controls below them.
 pub fn Camera.framing(evening: Evening, window: Vector) -> Camera {
+  match evening.phase {
+    :waiting => title_shot(on_stage(evening.kelpie.position), window)
+    else => two_shot(evening, window)
+  }
+}
+
+// The title goes to the left of the kelpie, or under it in an upright window.
+fn title_shot(kelpie: Vector, window: Vector) -> Camera {
+  is_upright = window.x <= window.y
+  zoom = min(window.y / 520.0, window.x / (if is_upright { 400.0 } else { 760.0 }))
+  offset = if is_upright { xy(-15.0, -20.0) } else { xy(-0.22 * window.x / zoom, -110.0) }
+  Camera { focus: kelpie + offset, zoom, window }
+}
+
+// Frames the player and the kelpie, leaving room for the controls below them.
+fn two_shot(evening: Evening, window: Vector) -> Camera {
   kelpie = on_stage(evening.kelpie.position)
   player = on_stage(evening.player.position)
   width = (kelpie.x - player.x).abs() + 380.0

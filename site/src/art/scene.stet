@@ -6,11 +6,13 @@ import ./backdrop
 import ./beach
 import ./camera { Camera }
 import ./creature { Creature }
+import ./figure { Figure }
 import ./paint { Pen }
 
 pub data Scene {
   camera: Camera,
   creature: Creature = Creature {},
+  figure: Figure = Figure {},
   time: F64 = 0.0,
   darkness: F64 = 0.0,
 }
@@ -23,6 +25,7 @@ pub fn Scene.follow(edit self, evening: Evening, window: Vector, seconds: F64) {
   @time += seconds
   @darkness += (evening.darkness() - @darkness) * paint.easing(1.5, seconds)
   @creature.follow(evening, @time, seconds)
+  @figure.follow(evening, @time, seconds)
   @camera.drift_toward(Camera.framing(evening, window), seconds)
 }
 
@@ -33,6 +36,19 @@ pub fn Scene.draw(self, pen: Pen, evening: Evening) {
   backdrop.draw(pen, @camera, @darkness, @time)
   @camera.aim(pen)
   beach.draw(pen, @camera, @darkness, @time)
-  @creature.draw(pen, evening)
+  @draw_cast(pen, evening)
   pen.restore()
+}
+
+// Whoever is further from the water is in front.
+fn Scene.draw_cast(self, pen: Pen, evening: Evening) {
+  if evening.phase == :waiting {
+    @creature.draw(pen, evening)
+  } else if evening.player.position.y < evening.kelpie.position.y - 0.3 {
+    @figure.draw(pen, evening)
+    @creature.draw(pen, evening)
+  } else {
+    @creature.draw(pen, evening)
+    @figure.draw(pen, evening)
+  }
 }

@@ -1,0 +1,52 @@
+import test_tabs { BrowserTab, css, wait }
+import ./helpers { go_to_shore, open_game, scene }
+
+with test_tabs
+
+fn on_shore() -> BrowserTab {
+  tab = open_game()
+  go_to_shore(tab)
+  expect meters(tab) == 7
+  tab
+}
+
+fn meters(tab: BrowserTab) -> Int {
+  scene(tab).words().list()[3].to_int() else panic("The scene gives no distance.")
+}
+
+fn is_pressed(tab: BrowserTab, button: Str) -> Bool {
+  tab.attribute(button, "aria-pressed") == "true"
+}
+
+test "the keys walk at the chosen pace" {
+  (pace_key, key, distance) = each(("1", "right", 6), ("3", "d", 4), ("2", "left", 8))
+  tab = on_shore()
+  tab.press(pace_key)
+  tab.key_down(key)
+  wait(1s)
+  expect meters(tab) == distance
+}
+
+test "a held finger walks, until the touch is interrupted" {
+  tab = on_shore()
+  tab.click("Stride")
+  tab.finger_down(css("#stage"), 600.0, 400.0)
+  wait(500ms)
+  tab.cancel_touch()
+  wait(750ms)
+  expect meters(tab) == 6
+}
+
+test "Space switches the gaze once a press, even after a click on another button" {
+  tab = on_shore()
+  tab.click("Creep")
+  tab.press("2")
+  tab.key_down("space")
+  tab.key_repeat("space")
+  tab.key_up("space")
+  expect is_pressed(tab, "Look at it") and is_pressed(tab, "Walk")
+  tab.click("Look at it")
+  expect not is_pressed(tab, "Look at it")
+  tab.press("space")
+  expect is_pressed(tab, "Look at it")
+}

@@ -1,0 +1,18 @@
+// Steps that the page tests share.
+import test_tabs { BrowserTab, becomes_true, css, open_blank_tab }
+
+// A small window and few frames keep the tests quick.
+pub fn open_game() -> BrowserTab {
+  tab = open_blank_tab()
+  tab.resize(800, 600)
+  tab.set_frame_rate(4)
+  tab.visit("/")
+  tab
+}
+
+pub fn scene(tab: BrowserTab) -> Text { tab.attribute(css("#stage"), "aria-label") else "" }
+
+pub fn go_to_shore(tab: BrowserTab) {
+  tab.click("Go down to the shore")
+  expect becomes_true(10s, () => scene(tab).contains("meters"))
+}
