@@ -88,3 +88,8 @@ button kbd { padding: 0 0.3em; font-size: 0.7rem; color: inherit; background: no
   .buttons { gap: 0.4rem }
   .buttons button { padding-inline: 0.6rem }
 }
+
+@media (max-height: 500px) {
+  .dock { bottom: 0.3rem; gap: 0.35rem; padding: 0.4rem 0.75rem }
+  .dock button { min-height: 1.9rem; padding-block: 0 }
+}

@@ -2,6 +2,7 @@
 import ./cards
 import ./controls
 import ./game
+import ./hud
 import ./stage { Stage }
 
 view Page() {
@@ -9,9 +10,8 @@ view Page() {
     <Stage/>
     if game.tonight.phase == :waiting { <cards.Title/> }
     if game.is_afoot {
-      <section class="dock panel" aria-label="Controls">
-        <controls.Buttons/>
-      </section>
+      <hud.Progress/>
+      <hud.Dock/>
     }
   </main>
 }

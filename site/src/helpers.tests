@@ -1,5 +1,5 @@
 // Steps that the page tests share.
-import test_tabs { BrowserTab, becomes_true, css, open_blank_tab }
+import test_tabs { BrowserTab, becomes_true, css, open_blank_tab, wait }
 
 // A small window and few frames keep the tests quick.
 pub fn open_game() -> BrowserTab {
@@ -15,4 +15,17 @@ pub fn scene(tab: BrowserTab) -> Text { tab.attribute(css("#stage"), "aria-label
 pub fn go_to_shore(tab: BrowserTab) {
   tab.click("Go down to the shore")
   expect becomes_true(10s, () => scene(tab).contains("meters"))
+}
+
+pub fn advice(tab: BrowserTab) -> Text { tab.texts(css(".advice")).join("") }
+
+// Trust, and then the three lessons.
+pub fn progress(tab: BrowserTab) -> List<Text> { tab.texts(css(".progress dd")) }
+
+// Looks at the kelpie, and walks up until it's felt.
+pub fn press_on_it(tab: BrowserTab) {
+  tab.press("space")
+  tab.key_down("right")
+  wait(2s)
+  tab.key_up("right")
 }

@@ -1,5 +1,6 @@
 // What the page says about an evening.
-import ./rules/evening { Evening }
+import ./rules/bond { Bond }
+import ./rules/evening { Evening, Lesson }
 
 // The picture in words, for someone who can't see it.
 pub fn description(evening: Evening) -> Text {
@@ -16,5 +17,63 @@ pub fn description(evening: Evening) -> Text {
       "The kelpie offers you its back. {offer.signs().map(sign => sign.title).join(". ")}."
     :riding(_, _) => "You are riding the kelpie."
     :judged(_) | :over => "The loch, under the moon."
+  }
+}
+
+// The latest lesson while it's still news, with its age from 0 to 1.
+pub fn fresh_lesson(evening: Evening) -> (Lesson, F64)? {
+  age = F64(evening.elapsed_ms - evening.last_lesson_ms) / 2500.0
+  if age < 1.0 { (try evening.lessons.last(), age) } else { none }
+}
+
+pub fn score(lesson: Lesson) -> Text {
+  if lesson.gain == 0 { "It knows that by heart" } else { "{lesson.behavior.title} +{lesson.gain}" }
+}
+
+// What to do at this very moment.
+pub fn advice(evening: Evening) -> Text {
+  match evening.phase {
+    :arriving => "Here it comes. Walk with the arrow keys, or press and hold on the beach."
+    :bolting => "That was too much. A fright costs you its trust."
+    :working => working_advice(evening)
+    else => "The light has gone, and the loch is calling it home."
+  }
+}
+
+fn working_advice(evening: Evening) -> Text {
+  behavior = evening.kelpie.behavior
+  is_looking = evening.player.intent.is_looking
+  if evening.nerves() == :afraid { return "You're frightening it. Ease off before it bolts." }
+  if evening.tension.is_ready() {
+    if not behavior.is_lesson {
+      return "Hold steady. Easing off now would reward it for {behavior.doing}."
+    }
+
+    return "Now! Back away{if is_looking { " or look away" } else { "" }} while it's {behavior.doing}."
+  }
+
+  if fresh_lesson(evening) is some((lesson, _)) {
+    verdict = if lesson.behavior.is_lesson { "Well timed." } else { "Och." }
+    return "{verdict} You eased off while it was {lesson.behavior.doing}."
+  }
+
+  if evening.nerves() == :pressed { return "It feels you. Keep the pressure on for a moment." }
+  if is_looking {
+    "Walk closer, until it feels you."
+  } else {
+    "Look at it, to put on some pressure."
+  }
+}
+
+// What to work on next.
+pub fn goal(bond: Bond) -> Str {
+  if bond.has_crossed { return "You have crossed the loch. It still likes a joke." }
+  if not bond.habits.has_learned(:stand) { return "Teach it to approach, and to stand." }
+  if not bond.habits.has_learned(:accept_brush) { return "Hold out the brush at arm's length." }
+  if not bond.habits.has_learned(:approach) { return "Give it room, so that it can come to you." }
+  if bond.is_gentle() {
+    "Its next honest ride will cross the loch."
+  } else {
+    "Keep at it until it trusts you."
   }
 }

@@ -6,6 +6,7 @@ import ./backdrop
 import ./beach
 import ./camera { Camera }
 import ./creature { Creature }
+import ./cues
 import ./figure { Figure }
 import ./paint { Pen }
 
@@ -38,6 +39,7 @@ pub fn Scene.draw(self, pen: Pen, evening: Evening) {
   beach.draw(pen, @camera, @darkness, @time)
   @draw_cast(pen, evening)
   pen.restore()
+  cues.draw(pen, @camera, evening)
 }
 
 // Whoever is further from the water is in front.

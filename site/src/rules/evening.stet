@@ -58,6 +58,7 @@ pub data Evening {
   elapsed_ms: Int = 0,
   last_offer_ms: Int? = none,
   lessons: List<Lesson> = [],
+  last_lesson_ms: Int = 0,
 }
 
 // The scene before play, with the kelpie watching from the shallows.
@@ -205,6 +206,7 @@ fn Evening.learn(edit self) -> Lesson {
   earlier = @lessons.count(lesson => lesson.behavior == behavior)
   lesson = Lesson { behavior, gain: @bond.habits.reinforce(behavior, earlier) }
   @lessons.push(lesson)
+  @last_lesson_ms = @elapsed_ms
   if behavior.is_lesson {
     if earlier < 5 { @bond.change_trust(1) }
     if @lessons.count(other => other.behavior.is_lesson) % 6 == 0 {

@@ -1,0 +1,74 @@
+// The figures that are shown during an evening.
+import ./controls
+import ./game
+import ./narration
+import ./rules/bond { crossing_trust }
+import ./rules/evening { daylight_ms }
+import ./rules/habits { Behavior, learned_strength }
+import ./rules/pressure { noticed_pressure }
+
+// A figure out of a hundred, with a notch at its goal if it has one.
+pub view Bar(label: Str, amount: Int, goal: Int? = none) {
+  <div
+    class="bar"
+    class.reached={goal is some(needed) and amount >= needed}
+    class.vice={goal is none}
+  >
+    <dt>{label}</dt>
+    <dd>
+      <span class="track">
+        <span class="fill" style.width="{amount}%"></span>
+        if goal is some(needed) { <span class="notch" style.left="{needed}%"></span> }
+      </span>
+      <span class="number">"{amount}"</span>
+    </dd>
+  </div>
+}
+
+pub view Progress() {
+  live seconds_left = max(0, daylight_ms - game.tonight.elapsed_ms).ceil_div(1000)
+
+  <section class="progress panel" aria-label="Progress">
+    <header>
+      <h2>"Evening {game.tonight.bond.evenings}"</h2>
+      <p>"It's {game.tonight.mood.name} · {@seconds_left}s of light"</p>
+    </header>
+    <dl>
+      <Bar label="Trust" amount={game.tonight.bond.trust} goal={crossing_trust}/>
+      for behavior in Behavior.all if behavior.is_lesson {
+        <Bar
+          label={behavior.title}
+          amount={game.tonight.bond.habits.strength(behavior)}
+          goal={learned_strength}
+        />
+      }
+    </dl>
+    <p class="goal">{narration.goal(game.tonight.bond)}</p>
+  </section>
+}
+
+// The bands are too little pressure to notice, enough to work with, and enough to frighten.
+view Gauge() {
+  live pressure = game.tonight.tension.pressure
+  live tolerance = game.tonight.tolerance()
+
+  <div
+    class="gauge {game.tonight.nerves().name}"
+    role="meter"
+    aria-label="Pressure"
+    aria-valuenow={@pressure}
+  >
+    <span style.width="{noticed_pressure}%">"Unfelt"</span>
+    <span style.width="{@tolerance - noticed_pressure}%">"Pressure"</span>
+    <span style.width="{100 - @tolerance}%">"Too much"</span>
+    <i style.left="{@pressure}%"></i>
+  </div>
+}
+
+pub view Dock() {
+  <section class="dock panel" aria-label="Controls">
+    <p class="advice" role="status">{narration.advice(game.tonight)}</p>
+    <Gauge/>
+    <controls.Buttons/>
+  </section>
+}

@@ -1,0 +1,33 @@
+import test_tabs { becomes_true, css, wait }
+import ./helpers { advice, go_to_shore, open_game, press_on_it, progress, scene }
+
+with test_tabs
+
+test "doing as the advice says teaches the lesson that it names" {
+  tab = open_game()
+  go_to_shore(tab)
+  expect tab.texts(css(".progress dt")) == ["Trust", "Approach", "Stand", "Accept the brush"]
+  expect progress(tab) == ["0", "20", "20", "15"]
+  press_on_it(tab)
+  expect becomes_true(
+    20s,
+    () => advice(tab) == "Now! Back away or look away while it's coming closer.",
+  )
+  tab.key_down(each("left", "space"))
+  wait(500ms)
+  expect advice(tab) == "Well timed. You eased off while it was coming closer."
+  expect progress(tab) == ["1", "28", "20", "15"]
+}
+
+test "the gauge shows the pressure, and a charge sends the kelpie bolting" {
+  tab = open_game()
+  go_to_shore(tab)
+  expect tab.attribute(css(".gauge"), "aria-valuenow") == "4"
+  tab.press("space")
+  wait(250ms)
+  expect tab.attribute(css(".gauge"), "aria-valuenow") == "16"
+  tab.press("3")
+  tab.key_down("right")
+  expect becomes_true(5s, () => scene(tab) == "The kelpie is going into the loch.")
+  expect tab.has_text(css(".progress header"), "It's stormy")
+}
