@@ -93,3 +93,24 @@ button kbd { padding: 0 0.3em; font-size: 0.7rem; color: inherit; background: no
   .dock { bottom: 0.3rem; gap: 0.35rem; padding: 0.4rem 0.75rem }
   .dock button { min-height: 1.9rem; padding-block: 0 }
 }
+
+/* Offers, and the signs that betray them */
+
+.story { animation: surface 0.5s }
+.story h2 { font-size: clamp(1.2rem, 4vh, 1.8rem); line-height: 1.1 }
+.story > p { font: clamp(0.9rem, 2.3vh, 1.1rem) / 1.35 var(--font-heading); text-wrap: balance }
+.reckoning { width: min(56rem, 100vw - 1rem) }
+
+@keyframes surface { from { opacity: 0 } }
+
+.signs { display: grid; grid-template-columns: repeat(auto-fit, minmax(14rem, 1fr)); gap: 0.5rem 0.75rem; margin: 0; padding: 0 }
+.sign { --tone: var(--weed); display: flex; align-items: center; gap: 0.7rem; margin: 0; text-align: start }
+.sign.ominous { --tone: var(--rust) }
+.sign > :first-child { flex: none; width: 5.25rem; height: 5.25rem; background: #2c3358; border: 2px solid var(--tone); border-radius: 12px }
+.sign small { display: block; color: var(--tone); font-size: 0.68rem; letter-spacing: 0.08em; text-transform: uppercase }
+.sign h3 { font-size: 1.1rem; line-height: 1.2 }
+.sign p { color: var(--mist); font-size: 0.8rem; line-height: 1.3 }
+
+@media (max-width: 640px), (max-height: 500px) {
+  .sign > :first-child { width: 3.75rem; height: 3.75rem }
+}

@@ -3,12 +3,22 @@ import ./cards
 import ./controls
 import ./game
 import ./hud
+import ./invitation
 import ./stage { Stage }
 
+fn press_key(event: KeyEvent) {
+  if game.is_afoot { controls.press_key(event) } else { invitation.press_key(event) }
+}
+
 view Page() {
-  <main class="dark" on.keydown={controls.press_key(event)} on.keyup={controls.release_key(event)}>
+  <main class="dark" on.keydown={press_key(event)} on.keyup={controls.release_key(event)}>
     <Stage/>
-    if game.tonight.phase == :waiting { <cards.Title/> }
+    match game.tonight.phase {
+      :waiting => <cards.Title/>
+      :offering(_) => <invitation.Question/>
+      :judged(verdict) => <invitation.Reckoning verdict={verdict}/>
+      else => {}
+    }
     if game.is_afoot {
       <hud.Progress/>
       <hud.Dock/>

@@ -50,7 +50,6 @@ fn toward(place: Vector) -> Vector {
 }
 
 pub fn press_key(event: KeyEvent) {
-  if not game.is_afoot { return }
   if direction_of(event.code) is not none and not (event.ctrl or event.meta or event.alt) {
     event.prevent_default()
     @held_keys.add(event.code)

@@ -2,6 +2,7 @@
 import ./rules/bond { Bond }
 import ./rules/evening { Evening }
 import ./rules/player { Intent }
+import ./rules/rides
 
 // A slow frame is played as several moments, none longer than this.
 const longest_moment_ms = 50
@@ -21,3 +22,7 @@ pub fn advance(intent: Intent, ms: Int) {
     _ = @tonight.advance(intent, min(longest_moment_ms, ms - played))
   }
 }
+
+pub fn answer(is_accepted: Bool) { rides.answer(edit @tonight, is_accepted) }
+
+pub fn carry_on() { rides.carry_on(edit @tonight) }

@@ -29,3 +29,15 @@ pub fn press_on_it(tab: BrowserTab) {
   wait(2s)
   tab.key_up("right")
 }
+
+pub fn await_offer(tab: BrowserTab) { expect becomes_true(60s, () => tab.is_visible("Climb on")) }
+
+// The signs that the picture's description names, without the sentence before them.
+pub fn signs_shown(tab: BrowserTab) -> List<Text> {
+  scene(tab).split('.').list()[1..4].map(words => "{words.trim()}")
+}
+
+// The page tests keep their own list of the warnings.
+pub fn is_warning(sign: Str) -> Bool {
+  ["pinned", "flicking", "lashing", "clamped", "Coiled", "Tipping"].any(word => sign.contains(word))
+}

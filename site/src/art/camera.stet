@@ -28,7 +28,9 @@ pub data Camera { focus: Vector, zoom: F64, window: Vector }
 pub fn Camera.framing(evening: Evening, window: Vector) -> Camera {
   match evening.phase {
     :waiting => title_shot(on_stage(evening.kelpie.position), window)
-    else => two_shot(evening, window)
+    :offering(_) => two_shot(evening, window, 300.0, 0.69)
+    :judged(_) => two_shot(evening, window, 520.0, 0.52)
+    else => two_shot(evening, window, 560.0, 0.66)
   }
 }
 
@@ -40,17 +42,15 @@ fn title_shot(kelpie: Vector, window: Vector) -> Camera {
   Camera { focus: kelpie + offset, zoom, window }
 }
 
-// Frames the player and the kelpie, leaving room for the controls below them.
-fn two_shot(evening: Evening, window: Vector) -> Camera {
+// Frames the player and the kelpie, showing at least `height` centimeters. Their feet are at
+// `ground`, as a share of the way down the window, which leaves room for the panel below them.
+fn two_shot(evening: Evening, window: Vector, height: F64, ground: F64) -> Camera {
   kelpie = on_stage(evening.kelpie.position)
   player = on_stage(evening.player.position)
-  width = (kelpie.x - player.x).abs() + 380.0
-  zoom = min(window.x / width, window.y / max(660.0, 420.0 + width * 0.4))
-  middle = xy(
-    (kelpie.x + player.x) / 2.0 + (kelpie.x - player.x).clamp(-40.0, 40.0),
-    max(player.y, kelpie.y),
-  )
-  Camera { focus: middle - xy(0.0, 0.17 * window.y / zoom), zoom, window }
+  (left, right) = (min(kelpie.x - 230.0, player.x - 90.0), max(kelpie.x + 230.0, player.x + 90.0))
+  zoom = min(window.x / (right - left), window.y / (height + 0.4 * (kelpie - player).length()))
+  feet = xy((left + right) / 2.0, max(player.y, kelpie.y))
+  Camera { focus: feet - xy(0.0, (ground - 0.5) * window.y / zoom), zoom, window }
 }
 
 pub fn Camera.drift_toward(edit self, goal: Camera, seconds: F64) {

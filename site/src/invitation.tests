@@ -1,0 +1,45 @@
+import test_tabs { BrowserTab, becomes_true, css, wait }
+import ./helpers { await_offer, go_to_shore, is_warning, open_game, progress, signs_shown }
+
+with test_tabs
+
+fn at_first_offer() -> BrowserTab {
+  tab = open_game()
+  go_to_shore(tab)
+
+  // There's nothing to accept yet.
+  tab.press("y")
+  await_offer(tab)
+  expect signs_shown(tab).count(sign => is_warning(sign)) >= 2
+  tab
+}
+
+test "refusing a trick earns trust, and explains the signs that were shown" {
+  set_time_limit(2m)
+  tab = at_first_offer()
+  shown = signs_shown(tab)
+
+  // Neither time nor a stray key answers for the player.
+  tab.press("space")
+  wait(2s)
+  expect signs_shown(tab) == shown
+  tab.press("n")
+  tab.press("y")
+  expect tab.is_visible("You saw through it")
+  expect tab.texts(css(".sign h3")) == shown
+  expect tab.texts(css(".ominous h3")) == shown.filter(sign => is_warning(sign))
+  expect tab.has_text(
+    css(".reckoning"),
+    "It showed {shown.count(sign => is_warning(sign))} warnings.",
+  )
+  tab.click("Carry on")
+  expect progress(tab) == ["3", "20", "20", "15"]
+}
+
+test "climbing onto a trick ends in a soaking" {
+  set_time_limit(2m)
+  tab = at_first_offer()
+  tab.click("Climb on")
+  tab.press("n")
+  expect becomes_true(5s, () => tab.is_visible("Drookit!"))
+}
