@@ -13,7 +13,7 @@ pub var tonight = Evening.awaited(Bond {})
 pub live is_afoot = @tonight.phase is :arriving | :working | :bolting | :leaving
 
 pub fn begin_evening() {
-  if @tonight.phase is not (:waiting | :over) { return }
+  if @tonight.phase is not (:waiting | :over(..)) { return }
   @tonight = Evening.begin(@tonight.bond, Random.below(1_000_000_000))
 }
 

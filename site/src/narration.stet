@@ -16,7 +16,7 @@ pub fn description(evening: Evening) -> Text {
     :offering(offer) =>
       "The kelpie offers you its back. {offer.signs().map(sign => sign.title).join(". ")}."
     :riding(_, _) => "You are riding the kelpie."
-    :judged(_) | :over => "The loch, under the moon."
+    :judged(_) | :over(_) => "The loch, under the moon."
   }
 }
 

@@ -10,8 +10,8 @@ const pixels = 200
 
 // The middle and the width of the square of kelpie that's shown, in centimeters.
 table crop(part: Part) -> (Vector, F64) {
-  :ears   => (xy(122.0, -175.0), 105.0)
-  :tail   => (xy(-112.0, -92.0), 195.0)
+  :ears   => (xy(124.0, -167.0), 105.0)
+  :tail   => (xy(-108.0, -100.0), 180.0)
   :weight => (xy(18.0, -98.0), 290.0)
 }
 

@@ -1,13 +1,14 @@
 // The sky, the hills and the loch. They're far off, so they don't zoom, and barely pan.
 import browser
 import ../rules/vector { Vector, xy }
+import ./aurora
 import ./camera { Camera }
 import ./paint { Color, Pen, rgb, scatter }
 
 // The origin is the middle of the horizon, and the window is always 720 units high.
 data Backdrop { pen: Pen, half_width: F64, pan: F64, darkness: F64, time: F64 }
 
-pub fn draw(pen: Pen, view: Camera, darkness: F64, time: F64) {
+pub fn draw(pen: Pen, view: Camera, darkness: F64, aurora_strength: F64, time: F64) {
   unit = view.window.y / 720.0
   backdrop = Backdrop {
     pen,
@@ -22,6 +23,7 @@ pub fn draw(pen: Pen, view: Camera, darkness: F64, time: F64) {
   pen.scale(unit, unit)
   backdrop.sky()
   backdrop.stars()
+  aurora.draw(pen, backdrop.half_width, aurora_strength, time)
   backdrop.moon()
   backdrop.clouds()
   backdrop.hills()

@@ -13,10 +13,14 @@ pub fn draw(pen: Pen, view: Camera, darkness: F64, time: F64) {
   beach = Beach { pen, view, darkness, time }
   beach.sand()
   beach.pebbles()
-  for x in [-1500.0, -930.0, -850.0, 760.0, 1330.0, 1420.0] { beach.reeds(x) }
   beach.standing_stone(xy(-1190.0, 70.0), 1.0)
   beach.standing_stone(xy(1200.0, 110.0), -0.8)
   beach.turf()
+}
+
+pub fn draw_reeds(pen: Pen, view: Camera, darkness: F64, time: F64) {
+  beach = Beach { pen, view, darkness, time }
+  for x in [-1500.0, -930.0, -850.0, 760.0, 1330.0, 1420.0] { beach.reeds(x) }
 }
 
 fn Beach.tint(self, at_dusk: u32) -> Color { rgb(at_dusk).mix(rgb(0x0c142c), 0.55 * @darkness) }

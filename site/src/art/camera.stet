@@ -28,8 +28,8 @@ pub data Camera { focus: Vector, zoom: F64, window: Vector }
 pub fn Camera.framing(evening: Evening, window: Vector) -> Camera {
   match evening.phase {
     :waiting => title_shot(on_stage(evening.kelpie.position), window)
-    :offering(_) => two_shot(evening, window, 300.0, 0.69)
-    :judged(_) => two_shot(evening, window, 520.0, 0.52)
+    :offering(_) => two_shot(evening, window, 400.0, 0.7)
+    :judged(_) | :over(_) => two_shot(evening, window, 520.0, 0.52)
     else => two_shot(evening, window, 560.0, 0.66)
   }
 }
@@ -49,7 +49,10 @@ fn two_shot(evening: Evening, window: Vector, height: F64, ground: F64) -> Camer
   player = on_stage(evening.player.position)
   (left, right) = (min(kelpie.x - 230.0, player.x - 90.0), max(kelpie.x + 230.0, player.x + 90.0))
   zoom = min(window.x / (right - left), window.y / (height + 0.4 * (kelpie - player).length()))
-  feet = xy((left + right) / 2.0, max(player.y, kelpie.y))
+
+  // The camera lags, so it aims ahead of a gallop.
+  lead = if evening.phase is :riding(_, _) { 40.0 * evening.kelpie.velocity.x } else { 0.0 }
+  feet = xy((left + right) / 2.0 + lead, max(player.y, kelpie.y))
   Camera { focus: feet - xy(0.0, (ground - 0.5) * window.y / zoom), zoom, window }
 }
 

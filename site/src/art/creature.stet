@@ -79,3 +79,11 @@ fn Creature.draw_fluke(self, pen: Pen, growth: F64) {
   pen.fill(Path2D(fluke), :nonzero)
   pen.restore()
 }
+
+// Makes the pen draw from the kelpie's back.
+pub fn Creature.mount(self, pen: Pen, evening: Evening) {
+  camera.stand_at(pen, evening.kelpie.position, @facing)
+  water.submerge(pen, depth_in(evening))
+  pen.translate(@bones.seat().x, @bones.seat().y)
+  pen.rotate(0.2 * @bones.pose.galloping - @bones.pitch())
+}

@@ -5,11 +5,12 @@ import ../rules/evening { Evening }
 import ../rules/vector { Vector, xy }
 import ./camera
 import ./paint { Pen, rgb }
+import ./water
 
 const plaid = "M-9-141Q-21-134-22-110L-31-52Q-4-41 24-52L18-110Q18-134 9-141Z"
 const skin = "#eec2a0"
 
-// All but `stride` and `time` ease from one end of their range to the other.
+// These are numbers and not flags, so that the figure can ease from one stance to another.
 pub data Figure {
   facing: F64 = 1.0,
   // This is 1 when the player looks at the kelpie, and -1 when they look away.
@@ -19,13 +20,14 @@ pub data Figure {
   brushing: F64 = 0.0,
   stride: F64 = 0.0,
   time: F64 = 0.0,
+  seconds_wet: F64 = 0.0,
 }
 
 pub fn Figure.follow(edit self, evening: Evening, time: F64, seconds: F64) {
   player = evening.player
   share = paint.easing(14.0, seconds)
   side = if evening.kelpie.position.x < player.position.x { -1.0 } else { 1.0 }
-  speed = if evening.phase == :over { 0.0 } else { player.velocity.length() }
+  speed = if evening.phase is :over(_) { 0.0 } else { player.velocity.length() }
   @facing += (side - @facing) * share
   @gaze += (2.0 * one_if(player.intent.is_looking) - 1.0 - @gaze) * share
   @walking += (min(1.0, speed * 0.8) - @walking) * share
@@ -34,6 +36,7 @@ pub fn Figure.follow(edit self, evening: Evening, time: F64, seconds: F64) {
   @stride += (if player.velocity.x * side < 0.0 { -1.0 } else { 1.0 }) * speed * seconds
     / (0.5 + 0.4 * speed)
   @time = time
+  @seconds_wet = if is_soaked(evening) { @seconds_wet + seconds } else { 0.0 }
 }
 
 fn one_if(condition: Bool) -> F64 {
@@ -49,6 +52,34 @@ pub fn Figure.draw(self, pen: Pen, evening: Evening) {
   @leg(pen, 0.0, "#282a42")
   @upper_body(pen)
   pen.restore()
+}
+
+// The origin is on the kelpie's back.
+pub fn Figure.draw_riding(self, pen: Pen) {
+  paint.line(pen, [xy(-8.0, -6.0), xy(34.0, 14.0), xy(10.0, 60.0)], 12.0, "#282a42")
+  paint.line(pen, [xy(10.0, 61.0), xy(21.0, 64.0)], 9.0, "#282a42")
+  pen.translate(-8, 62)
+  @upper_body(pen)
+}
+
+// Up to the chest in the loch, with weed on the bonnet.
+pub fn Figure.draw_soaked(self, pen: Pen, evening: Evening) {
+  pen.save()
+  camera.stand_at(pen, evening.player.position, @facing)
+  water.ripples(pen, 0.0, 60.0, @time)
+  water.splash(pen, @seconds_wet)
+  water.submerge(pen, 92.0 + 2.0 * (@time * 2.0).sin() + 110.0 * (-2.5 * @seconds_wet).exp())
+  draw_plaid(pen)
+  @head(pen)
+  for x in [-14.0, -5.0, 15.0] {
+    paint.frond(pen, [xy(0.0, -173.0), xy(x * 1.4, -170.0), xy(x * 1.2, -136.0)], 3.5, "#2f9478")
+  }
+
+  pen.restore()
+}
+
+pub fn is_soaked(evening: Evening) -> Bool {
+  evening.phase.verdict()?.outcome == :soaked and evening.phase is not :riding(_, _)
 }
 
 fn Figure.leg(self, pen: Pen, beat: F64, color: Str) {

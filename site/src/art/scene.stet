@@ -16,6 +16,8 @@ pub data Scene {
   figure: Figure = Figure {},
   time: F64 = 0.0,
   darkness: F64 = 0.0,
+  aurora: F64 = 0.0,
+  offshore: F64 = 0.0,
 }
 
 pub fn Scene.new(evening: Evening, window: Vector) -> Scene {
@@ -24,7 +26,10 @@ pub fn Scene.new(evening: Evening, window: Vector) -> Scene {
 
 pub fn Scene.follow(edit self, evening: Evening, window: Vector, seconds: F64) {
   @time += seconds
-  @darkness += (evening.darkness() - @darkness) * paint.easing(1.5, seconds)
+  aurora_due = if is_crossing(evening) { 1.0 } else { 0.0 }
+  @offshore = min(aurora_due, @offshore + seconds * max(0.0, -evening.kelpie.position.y) / 20.0)
+  @aurora += (aurora_due - @aurora) * paint.easing(0.7, seconds)
+  @darkness += (max(evening.darkness(), aurora_due) - @darkness) * paint.easing(1.5, seconds)
   @creature.follow(evening, @time, seconds)
   @figure.follow(evening, @time, seconds)
   @camera.drift_toward(Camera.framing(evening, window), seconds)
@@ -34,23 +39,51 @@ pub fn Scene.draw(self, pen: Pen, evening: Evening) {
   pen.save()
   pen.line_cap = :round
   pen.line_join = :round
-  backdrop.draw(pen, @camera, @darkness, @time)
+  backdrop.draw(pen, @camera, @darkness, @aurora, @time)
   @camera.aim(pen)
-  beach.draw(pen, @camera, @darkness, @time)
-  @draw_cast(pen, evening)
+  @on_beach(pen, () => beach.draw(pen, @camera, @darkness, @time))
+  @draw_layers(pen, evening)
   pen.restore()
   cues.draw(pen, @camera, evening)
 }
 
-// Whoever is further from the water is in front.
-fn Scene.draw_cast(self, pen: Pen, evening: Evening) {
-  if evening.phase == :waiting {
-    @creature.draw(pen, evening)
-  } else if evening.player.position.y < evening.kelpie.position.y - 0.3 {
-    @figure.draw(pen, evening)
-    @creature.draw(pen, evening)
+type Layer = reeds | kelpie | player
+
+// Whatever is further inland is in front, and a rider is in front of their mount.
+fn Scene.draw_layers(self, pen: Pen, evening: Evening) {
+  layers = [
+    (0.0, Layer.reeds),
+    (evening.kelpie.position.y, Layer.kelpie),
+    (evening.player.position.y + 0.3, Layer.player),
+  ]
+  for (_, layer) in layers.sorted_by(((inland, _)) => inland.ordered_bits()) {
+    match layer {
+      :reeds => @on_beach(pen, () => beach.draw_reeds(pen, @camera, @darkness, @time))
+      :kelpie => @creature.draw(pen, evening)
+      :player => if evening.phase != :waiting { @draw_player(pen, evening) }
+    }
+  }
+}
+
+// On the crossing, the beach falls away below the window.
+fn Scene.on_beach(self, pen: Pen, draw_part: fn()) {
+  pen.save()
+  pen.translate(0, @offshore * 900.0)
+  draw_part()
+  pen.restore()
+}
+
+fn Scene.draw_player(self, pen: Pen, evening: Evening) {
+  if figure.is_soaked(evening) {
+    @figure.draw_soaked(pen, evening)
+  } else if evening.phase is :riding(_, _) or is_crossing(evening) {
+    pen.save()
+    @creature.mount(pen, evening)
+    @figure.draw_riding(pen)
+    pen.restore()
   } else {
-    @creature.draw(pen, evening)
     @figure.draw(pen, evening)
   }
 }
+
+fn is_crossing(evening: Evening) -> Bool { evening.phase.verdict()?.outcome == :crossed }

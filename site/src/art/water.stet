@@ -1,7 +1,8 @@
 // What the loch does around something that's in it. The origin is on the surface.
 import browser
 import math { tau }
-import ./paint { Pen, rgb }
+import ../rules/vector { xy }
+import ./paint { Pen, rgb, scatter }
 
 pub fn ripples(pen: Pen, x: F64, radius: F64, time: F64) {
   pen.line_width = 2
@@ -22,4 +23,16 @@ pub fn submerge(pen: Pen, depth: F64) {
   pen.rect(-400, -500, 800, 500)
   pen.clip()
   pen.translate(0, depth)
+}
+
+// The spray from something that hit the water `age` seconds ago.
+pub fn splash(pen: Pen, age: F64) {
+  for drop in 0..90 {
+    rise = 250.0 + 480.0 * scatter(drop, 1)
+    at = xy(420.0 * (scatter(drop, 2) - 0.5) * age, 490.0 * age * age - rise * age)
+    radius = 1.5 + 4.0 * scatter(drop, 3)
+    if at.y < 0.0 {
+      paint.oval(pen, at, radius, radius * 1.3, "rgb(215 238 255 / 0.8)")
+    }
+  }
 }

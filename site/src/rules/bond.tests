@@ -21,7 +21,7 @@ fn next_move(trainer: Trainer, now: Evening) -> Intent {
 
 fn play_evening(trainer: Trainer, bond: Bond, seed: Int) -> Bond {
   var now = Evening.begin(bond, seed)
-  while now.phase != :over {
+  while now.phase is not :over(_) {
     _ = now.advance(next_move(trainer, now), 50)
     if copy now.phase is :offering(offer) { rides.answer(edit now, offer.warnings() < 2) }
     rides.carry_on(edit now)

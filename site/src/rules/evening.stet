@@ -33,11 +33,13 @@ pub type Phase =
   | riding(verdict: Verdict, goal: Vector)
   | judged(Verdict)
   | leaving
-  | over
+  // It holds the verdict if a ride ended the evening.
+  | over(Verdict?)
 
 pub fn Phase.verdict(self) -> Verdict? {
   match self {
     :riding(verdict, _) | :judged(verdict) => verdict
+    :over(verdict) => verdict
     else => none
   }
 }
@@ -132,7 +134,7 @@ pub fn Evening.advance(edit self, intent: Intent, ms: Int) -> Lesson? {
     }
     :sidling(offer) => rides.sidle(edit self, offer, seconds)
     :riding(verdict, goal) => rides.ride(edit self, verdict, goal, seconds)
-    :waiting | :offering(_) | :judged(_) | :over => {}
+    :waiting | :offering(_) | :judged(_) | :over(..) => {}
   }
 
   none
@@ -156,7 +158,7 @@ fn Evening.travel(edit self, seconds: F64) {
     }
     :leaving => {
       _ = @kelpie.run_to(xy(ahead, 2.0 * deep_water), 2.0, seconds)
-      if @kelpie.position.y < deep_water { @phase = :over }
+      if @kelpie.position.y < deep_water { @phase = :over(none) }
     }
     else => {}
   }

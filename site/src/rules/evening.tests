@@ -77,5 +77,5 @@ test "it goes home at dark" {
   evening.run(Intent {}, 100)
   expect evening.phase == :leaving
   evening.run(Intent {}, 5000)
-  expect evening.phase == :over
+  expect evening.phase is :over(_)
 }

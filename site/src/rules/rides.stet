@@ -106,5 +106,5 @@ pub fn ride(edit evening: Evening, verdict: Verdict, goal: Vector, seconds: F64)
 // Goes on from a verdict that the player has read.
 pub fn carry_on(edit evening: Evening) {
   :judged(verdict) = evening.phase else return
-  if verdict.outcome.ends_evening { evening.phase = :over } else { evening.resume_work() }
+  if verdict.outcome.ends_evening { evening.phase = :over(verdict) } else { evening.resume_work() }
 }

@@ -55,7 +55,7 @@ test "each answer has its own consequence, and only the first counts" {
   expect evening.bond.trust == trust and evening.bond.known_signs.size == 3
   expect evening.bond.offers == 1 and evening.bond.offers_read_right == read_right
   expect evening.bond.soakings == Int(is_over)
-  expect if is_over { evening.phase == :over } else { evening.phase == :working }
+  expect if is_over { evening.phase is :over(_) } else { evening.phase == :working }
   expect (evening.player.position == shore.on_beach(evening.player.position)) == (not is_over)
 }
 
