@@ -114,3 +114,9 @@ button kbd { padding: 0 0.3em; font-size: 0.7rem; color: inherit; background: no
 @media (max-width: 640px), (max-height: 500px) {
   .sign > :first-child { width: 3.75rem; height: 3.75rem }
 }
+
+/* Nightfall */
+
+.changes { display: flex; flex-wrap: wrap; justify-content: center; gap: 0.4rem; margin: 0.2rem 0; padding: 0; list-style: none }
+.changes li { margin: 0; padding: 0.15rem 0.75rem; color: var(--weed); border: 1px solid; border-radius: 1rem }
+.changes .unwelcome { color: var(--rust) }

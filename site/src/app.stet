@@ -17,6 +17,7 @@ view Page() {
       :waiting => <cards.Title/>
       :offering(_) => <invitation.Question/>
       :judged(verdict) => <invitation.Reckoning verdict={verdict}/>
+      :over(_) => <cards.Nightfall/>
       else => {}
     }
     if game.is_afoot {

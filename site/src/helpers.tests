@@ -41,3 +41,12 @@ pub fn signs_shown(tab: BrowserTab) -> List<Text> {
 pub fn is_warning(sign: Str) -> Bool {
   ["pinned", "flicking", "lashing", "clamped", "Coiled", "Tipping"].any(word => sign.contains(word))
 }
+
+// Plays the start of a first evening, and rewards one approach.
+pub fn teach_an_approach(tab: BrowserTab) {
+  go_to_shore(tab)
+  press_on_it(tab)
+  expect becomes_true(20s, () => advice(tab).ends_with("while it's coming closer."))
+  tab.press("space")
+  wait(250ms)
+}

@@ -42,4 +42,7 @@ test "climbing onto a trick ends in a soaking" {
   tab.click("Climb on")
   tab.press("n")
   expect becomes_true(5s, () => tab.is_visible("Drookit!"))
+  tab.click("Carry on")
+  expect tab.is_visible("The end of evening 1") and tab.screen().contains("You squelch home.")
+  expect tab.screen().contains("It learned nothing tonight.")
 }
