@@ -1,4 +1,7 @@
-import test_tabs { css, open_tab, wait }
+import test_tabs { becomes_true, css, open_tab, wait }
+import ./helpers {
+  advice, await_offer, go_to_shore, is_warning, open_game, progress, scene, signs_shown,
+}
 
 with test_tabs
 
@@ -8,4 +11,37 @@ test "the page opens on a sunset" {
   wait(100ms)
   sky = tab.color_at(css("#stage"), 640.0, 250.0)
   expect sky.r > 200 and sky.r > sky.b
+}
+
+test "the last lesson and an honest offer lead across the loch" {
+  set_time_limit(5m)
+  tab = open_game()
+  tab.store(
+    :local,
+    "kelpie",
+    `{"evenings":5,"trust":90,"habits":{"approach":90,"stand":90,"accept_brush":75}}`,
+  )
+  go_to_shore(tab)
+  tab.click("Brush")
+  tab.key_down("right")
+  expect becomes_true(15s, () => scene(tab).contains(" 2 meters"))
+  tab.key_up("right")
+  tab.press("space")
+  expect becomes_true(15s, () => advice(tab).ends_with("while it's leaning into the brush."))
+  tab.press("space")
+  wait(250ms)
+  expect progress(tab) == ["91", "90", "90", "83"]
+  expect tab.is_visible("Its next honest ride will cross the loch.")
+
+  await_offer(tab)
+  while signs_shown(tab).count(sign => is_warning(sign)) >= 2 {
+    tab.click("Not this time")
+    tab.click("Carry on")
+    await_offer(tab)
+  }
+
+  tab.press("y")
+  expect becomes_true(15s, () => tab.is_visible("Across the loch"))
+  tab.click("Carry on")
+  expect tab.screen().contains("You have gentled the kelpie.")
 }

@@ -16,7 +16,13 @@ pub view Title() {
       "Each dusk a water horse comes ashore. Your nearness, your pace and your gaze all press on it, and "
       <strong>"it learns whatever it was doing when you eased off."</strong>
     </p>
-    <p>"It will offer you a ride. Look it over first."</p>
+    if game.tonight.bond.evenings == 0 {
+      <p>"It will offer you a ride. Look it over first."</p>
+    } else {
+      <p>
+        "After {Int(game.tonight.bond.evenings).with_noun("evening", "evenings")}, it knows your step."
+      </p>
+    }
     <button class="primary" autofocus on.click={begin()}>"Go down to the shore"</button>
   </section>
 }

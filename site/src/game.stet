@@ -1,4 +1,5 @@
-// The evening that's being played.
+// The evening that's being played, and the bond that's saved from it.
+import storage
 import ./rules/bond { Bond }
 import ./rules/evening { Evening }
 import ./rules/player { Intent }
@@ -7,10 +8,22 @@ import ./rules/rides
 // A slow frame is played as several moments, none longer than this.
 const longest_moment_ms = 50
 
-pub var tonight = Evening.awaited(Bond {})
+// There's only one kelpie, so if another tab plays with it, this one goes back to the title.
+live saved = storage.slot("kelpie", Bond {}, on.outside_change: leave_shore())
+
+pub var tonight = Evening.awaited(@saved.value)
 
 // Whether the player can move about.
 pub live is_afoot = @tonight.phase is :arriving | :working | :bolting | :leaving
+
+fn leave_shore() { @tonight = Evening.awaited(@saved.value) }
+
+// Every change is saved as it happens, so a reload neither loses a lesson nor undoes a soaking.
+task save {
+  restart on @tonight.bond
+
+  if @tonight.bond != @saved.value { @saved.set(@tonight.bond) }
+}
 
 pub fn begin_evening() {
   if @tonight.phase is not (:waiting | :over(..)) { return }

@@ -1,4 +1,5 @@
 // What lasts between the player and the kelpie from one evening to the next.
+import json { Json }
 import ./habits { Behavior, Habits }
 import ./rides { Verdict }
 import ./signs { Sign }
@@ -7,7 +8,7 @@ import ./temper { Trust }
 // The kelpie needs this much trust before it will carry anyone across the loch.
 pub const crossing_trust = 75
 
-pub data Bond {
+pub data Bond is Json {
   // This counts the evenings that have begun.
   evenings: u32 = 0,
   trust: Trust = 0,

@@ -1,4 +1,5 @@
 // What the kelpie can do, and how strongly it has learned to do each thing.
+import json { Json }
 
 pub const full_strength = 100
 
@@ -19,7 +20,7 @@ pub table Behavior | title: Str         | doing: Str               | is_lesson: 
 }
 
 // The defaults are the habits of a wild kelpie.
-pub data Habits {
+pub data Habits is Json {
   approach: Strength = 20,
   stand: Strength = 20,
   accept_brush: Strength = 15,

@@ -1,4 +1,5 @@
 // The kelpie's body language, which is all that the player has to judge an offer by.
+import json { Json }
 
 pub table Part | title: Str {
   ears         | "Ears"
@@ -20,6 +21,8 @@ pub table Sign   | part: Part | is_warning: Bool | title: Str {
   weight_coiled  | :weight    | true             | "Coiled to spring"
   weight_tipping | :weight    | true             | "Tipping forward"
 }
+
+pub Sign is Json
 
 pub table meaning(sign: Sign) -> Str {
   :ears_pricked   => "Both up and steady. Its mind is on you."
