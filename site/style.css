@@ -120,3 +120,12 @@ button kbd { padding: 0 0.3em; font-size: 0.7rem; color: inherit; background: no
 .changes { display: flex; flex-wrap: wrap; justify-content: center; gap: 0.4rem; margin: 0.2rem 0; padding: 0; list-style: none }
 .changes li { margin: 0; padding: 0.15rem 0.75rem; color: var(--weed); border: 1px solid; border-radius: 1rem }
 .changes .unwelcome { color: var(--rust) }
+
+/* The buttons in the corner */
+
+.tools { position: fixed; top: 0.75rem; right: 0.75rem; display: flex; gap: 0.4rem }
+.tools button:not(:hover) { background: rgb(11 17 36 / 0.84) }
+
+@media (max-width: 640px) {
+  .tools { top: 0.5rem; right: 0.5rem; flex-direction: column }
+}

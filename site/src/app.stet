@@ -1,9 +1,12 @@
 // Gentling the Kelpie: a game of pressure and release, on the shore of a loch.
+import icons { Icon }
+import widgets/dialog
 import ./cards
 import ./controls
 import ./game
 import ./hud
 import ./invitation
+import ./notebook { Notebook }
 import ./stage { Stage }
 
 fn press_key(event: KeyEvent) {
@@ -24,5 +27,17 @@ view Page() {
       <hud.Progress/>
       <hud.Dock/>
     }
+    <Tools/>
+    if notebook.is_open { <Notebook/> }
+    <dialog.ConfirmDialog/>
   </main>
+}
+
+view Tools() {
+  <div class="tools">
+    <button aria-label="Notebook" on.click={notebook.open()}>
+      <Icon name={icons.book_open}/>
+      <span class="wide-only">"Notebook"</span>
+    </button>
+  </div>
 }

@@ -19,7 +19,7 @@ var held_keys = Set<Text>()
 var pointer: (Int, Vector)? = none
 var listener = shortcuts.Listener()
 
-const beach_commands: List<Command<Order>> = [
+pub const beach_commands: List<Command<Order>> = [
   Command { id: :switch_gaze, label: "Look at it, or look away", keys: "space" },
   Command { id: :set_pace(:creep), label: "Creep", keys: "1" },
   Command { id: :set_pace(:walk), label: "Walk", keys: "2" },

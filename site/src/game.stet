@@ -25,6 +25,8 @@ task save {
   if @tonight.bond != @saved.value { @saved.set(@tonight.bond) }
 }
 
+pub fn start_over() { @tonight = Evening.awaited(Bond {}) }
+
 pub fn begin_evening() {
   if @tonight.phase is not (:waiting | :over(..)) { return }
   @tonight = Evening.begin(@tonight.bond, Random.below(1_000_000_000))

@@ -1,0 +1,55 @@
+import test_tabs { BrowserTab, css, role, wait }
+import ./helpers { go_to_shore, open_game, scene }
+
+with test_tabs
+
+const saved_game = `{"evenings":4,"trust":41,"offers":7,"offers_read_right":5,"soakings":1,`
+  + `"known_signs":["tail_loose","ears_pinned"],`
+  + `"habits":{"approach":81,"stand":62,"accept_brush":15,"graze":33,"shy":24,"rear":12}}`
+
+fn open_at(title: Str) -> BrowserTab {
+  tab = open_game()
+  tab.store(:local, "kelpie", saved_game)
+  tab.click("Notebook")
+  tab.click(role(:tab, title))
+  tab
+}
+
+test "the notebook explains only the signs that have been seen" {
+  tab = open_at("Signs")
+  expect tab.texts(css(".sign h3")) == ["Ears pinned", "Tail loose"]
+  expect tab.texts(css(".sign small")) == ["Warning", "Good sign"]
+  expect tab.count(css(".unknown")) == 10 and tab.screen().contains("noted 2 of its 12 signs")
+}
+
+test "the notebook has every habit, and the tally" {
+  tab = open_at("Habits")
+  expect tab.texts(css(".strengths dd")) == ["41", "81", "62", "15", "33", "24", "12"]
+  expect tab.texts(css(".reached dt")) == ["Approach"]
+  expect tab.texts(css(".vice dt")) == ["Ignore you", "Shy away", "Rear"]
+  expect tab.texts(css(".tally li"))
+    == ["Evenings on the shore: 4", "Offers read rightly: 5 of 7", "Soakings: 1"]
+}
+
+test "starting over asks first, and lasts" {
+  tab = open_at("Habits")
+  tab.click("Start over")
+  tab.click("Cancel")
+  expect tab.is_visible("Soakings: 1")
+  tab.click("Start over")
+  tab.click("Let it go")
+  tab.reload()
+  expect tab.is_visible("It will offer you a ride. Look it over first.")
+}
+
+test "the evening waits for the notebook, which lets go of a held key" {
+  tab = open_game()
+  go_to_shore(tab)
+  tab.press("3")
+  tab.key_down("right")
+  tab.click("Notebook")
+  wait(3s)
+  tab.press("escape")
+  wait(500ms)
+  expect tab.has_text(css(".progress header"), " 70s of light") and scene(tab).contains(" 7 meters")
+}
