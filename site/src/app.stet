@@ -7,6 +7,7 @@ import ./game
 import ./hud
 import ./invitation
 import ./notebook { Notebook }
+import ./sound
 import ./stage { Stage }
 
 fn press_key(event: KeyEvent) {
@@ -39,5 +40,6 @@ view Tools() {
       <Icon name={icons.book_open}/>
       <span class="wide-only">"Notebook"</span>
     </button>
+    <sound.Switch/>
   </div>
 }
