@@ -24,6 +24,8 @@ strong { color: var(--gold); font-weight: inherit }
 button { color: var(--cream); background: rgb(255 255 255 / 0.07); border-color: var(--hairline); touch-action: manipulation }
 button:hover { background: rgb(255 255 255 / 0.16) }
 button.primary, button[aria-pressed=true] { color: #241a0c; background: var(--gold); border-color: transparent }
+button[role=tab] { background: none }
+button.danger { color: var(--rust) }
 button kbd { padding: 0 0.3em; font-size: 0.7rem; color: inherit; background: none; border: 1px solid; box-shadow: none; opacity: 0.65 }
 
 .panel {

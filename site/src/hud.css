@@ -17,7 +17,7 @@
 .advice { font: 1.15rem / 1.3 var(--font-heading) }
 
 .gauge { position: relative; display: flex; font-size: 0.68rem; line-height: 1.25rem; letter-spacing: 0.06em; text-transform: uppercase }
-.gauge span { transition: background-color 0.15s }
+.gauge span { white-space: nowrap; transition: background-color 0.15s }
 .gauge span:nth-child(1) { background: #232c48; border-radius: 10px 0 0 10px }
 .gauge span:nth-child(2) { background: #4a4030 }
 .gauge span:nth-child(3) { background: #472a38; border-radius: 0 10px 10px 0 }

@@ -59,8 +59,8 @@ view Gauge() {
     aria-valuenow={@pressure}
   >
     <span style.width="{noticed_pressure}%">"Unfelt"</span>
-    <span style.width="{@tolerance - noticed_pressure}%">"Pressure"</span>
-    <span style.width="{100 - @tolerance}%">"Too much"</span>
+    <span style.width="{@tolerance - noticed_pressure}%">"Felt"</span>
+    <span style.width="{100 - @tolerance}%">"Fear"</span>
     <i style.left="{@pressure}%"></i>
   </div>
 }

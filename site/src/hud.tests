@@ -31,3 +31,15 @@ test "the gauge shows the pressure, and a charge sends the kelpie bolting" {
   expect becomes_true(5s, () => scene(tab) == "The kelpie is going into the loch.")
   expect tab.has_text(css(".progress header"), "It's stormy")
 }
+
+test "the panels fit a small phone, and keep clear of each other" {
+  tab = open_game()
+  tab.resize(340, 640)
+  tab.store(:local, "kelpie", `{"evenings":9,"trust":100,"habits":{"stand":80}}`)
+  tab.click("Go down to the shore")
+  for panel in [css(".dock"), css(".progress")] {
+    box = tab.bounding_box(panel)
+    expect box.x >= 0.0 and box.x + box.width <= 340.0 and not tab.overflows_horizontally(panel)
+    expect not box.overlaps(tab.bounding_box(css(".tools")))
+  }
+}

@@ -53,12 +53,17 @@ table tale(outcome: Outcome) -> Str {
   :crossed     => "It runs on the water as if it were turf, and not one drop touches you."
 }
 
+table in_words(warnings: Int) -> Str {
+  0    => "no warnings"
+  1    => "only one warning"
+  2    => "two warnings"
+  else => "three warnings"
+}
+
 pub view Reckoning(verdict: Verdict) {
   <section class="dock panel story reckoning" aria-label="What came of it">
     <h2>{headline(verdict.outcome)}</h2>
-    <p role="status">
-      "{tale(verdict.outcome)} It showed {verdict.offer.warnings().with_noun("warning", "warnings")}."
-    </p>
+    <p role="status">"{tale(verdict.outcome)} It showed {in_words(verdict.offer.warnings())}."</p>
     <ul class="signs">
       for sign in verdict.offer.signs() { <Portrait sign={sign}/> }
     </ul>

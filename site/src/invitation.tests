@@ -10,7 +10,7 @@ fn at_first_offer() -> BrowserTab {
   // There's nothing to accept yet.
   tab.press("y")
   await_offer(tab)
-  expect signs_shown(tab).count(sign => is_warning(sign)) >= 2
+  expect signs_shown(tab).count(sign => is_warning(sign)) == 3
   tab
 }
 
@@ -28,10 +28,7 @@ test "refusing a trick earns trust, and explains the signs that were shown" {
   expect tab.is_visible("You saw through it")
   expect tab.texts(css(".sign h3")) == shown
   expect tab.texts(css(".ominous h3")) == shown.filter(sign => is_warning(sign))
-  expect tab.has_text(
-    css(".reckoning"),
-    "It showed {shown.count(sign => is_warning(sign))} warnings.",
-  )
+  expect tab.has_text(css(".reckoning"), "It showed three warnings.")
   tab.click("Carry on")
   expect progress(tab) == ["3", "20", "20", "15"]
 }

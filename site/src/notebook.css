@@ -1,4 +1,4 @@
-.notebook { width: min(56rem, 100vw - 1rem); max-width: none; color: var(--cream); background: #121a34; border: 1px solid var(--hairline) }
+.notebook { width: min(56rem, 100vw - 1rem); max-width: none; max-height: 88dvh; margin-top: 6dvh; color: var(--cream); background: #121a34; border: 1px solid var(--hairline) }
 
 header { display: flex; align-items: center; justify-content: space-between }
 h2 { font-size: 1.7rem }

@@ -29,8 +29,9 @@ pub fn Camera.framing(evening: Evening, window: Vector) -> Camera {
   match evening.phase {
     :waiting => title_shot(on_stage(evening.kelpie.position), window)
     :offering(_) => two_shot(evening, window, 400.0, 0.7)
-    :judged(_) | :over(_) => two_shot(evening, window, 520.0, 0.52)
-    else => two_shot(evening, window, 560.0, 0.66)
+    :judged(_) | :over(_) =>
+      two_shot(evening, window, 520.0, if window.x < 640.0 { 0.45 } else { 0.52 })
+    else => two_shot(evening, window, 560.0, (1.0 - 160.0 / window.y).clamp(0.5, 0.66))
   }
 }
 
