@@ -30,7 +30,11 @@ pub fn press_on_it(tab: BrowserTab) {
   tab.key_up("right")
 }
 
-pub fn await_offer(tab: BrowserTab) { expect becomes_true(60s, () => tab.is_visible("Climb on")) }
+pub fn await_offer(tab: BrowserTab) {
+  expect becomes_true(60s, () => tab.is_visible("Climb on"))
+  expect tab.is_disabled("Climb on") and tab.is_disabled("Not this time")
+  wait(1s)
+}
 
 // The signs that the picture's description names, without the sentence before them.
 pub fn signs_shown(tab: BrowserTab) -> List<Text> {

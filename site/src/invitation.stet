@@ -17,6 +17,14 @@ pub fn press_key(event: KeyEvent) {
 
 // This view isn't given the offer, so it can't give anything away.
 pub view Question() {
+  var is_new = true
+
+  // The answers appear where the controls were, so a tap that was meant for those mustn't count.
+  task settle {
+    await sleep(1s)
+    @is_new = false
+  }
+
   <section class="dock panel story" aria-label="An offer">
     <h2 role="alert">"It offers you its back"</h2>
     <p>
@@ -29,8 +37,10 @@ pub view Question() {
       ". If one looks tense or restless, that may only be midges. If two do, it's a trick."
     </p>
     <div class="buttons">
-      <button aria-label="Climb on" on.click={game.answer(true)}>"Climb on" <kbd>"Y"</kbd></button>
-      <button aria-label="Not this time" on.click={game.answer(false)}>
+      <button aria-label="Climb on" disabled={@is_new} on.click={game.answer(true)}>
+        "Climb on" <kbd>"Y"</kbd>
+      </button>
+      <button aria-label="Not this time" disabled={@is_new} on.click={game.answer(false)}>
         "Not this time" <kbd>"N"</kbd>
       </button>
     </div>
