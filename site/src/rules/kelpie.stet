@@ -110,7 +110,8 @@ pub fn Kelpie.act(
 ) {
   @bout_left_ms -= ms
   has_lost_brush = @behavior == :accept_brush and not @can(:accept_brush, player)
-  if @bout_left_ms <= 0 or has_lost_brush {
+  has_been_met = @behavior == :approach and @distance_to(player) < arms_length
+  if @bout_left_ms <= 0 or has_lost_brush or has_been_met {
     @face(player.position)
     @behavior = @choose(habits, nerves, player, edit rng)
     @bout_left_ms = rng.between(2600, 3600)

@@ -49,3 +49,10 @@ test "it feels a player who is behind it, or between it and the loch" {
   expect kelpie.sense(Player { position: xy(-2.0, 0.5) })
     == Stance { distance_cm: 250, blocks_loch: true }
 }
+
+test "a bout ends early once it makes no sense, so that it can't be rewarded" {
+  behavior: Behavior = each(:approach, :accept_brush)
+  var met = Kelpie { ..kelpie, behavior, bout_left_ms: 3000 }, rng = random.new(1)
+  met.act(Habits {}, :pressed, Player { position: xy(-1.8, 2.0) }, 20, edit rng)
+  expect met.behavior != behavior
+}
