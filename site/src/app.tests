@@ -45,3 +45,8 @@ test "the last lesson and an honest offer lead across the loch" {
   tab.click("Carry on")
   expect tab.screen().contains("You have gentled the kelpie.")
 }
+
+test "pressing things at random breaks nothing" {
+  set_time_limit(2m)
+  open_game().run_random_steps(60)
+}
