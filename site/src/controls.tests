@@ -50,3 +50,25 @@ test "Space switches the gaze once a press, even after a click on another button
   tab.press("space")
   expect is_pressed(tab, "Look at it")
 }
+
+test "the mouse walks only while its button is down" {
+  tab = on_shore()
+  tab.click("Stride")
+  tab.point_at(css("#stage"), 600.0, 400.0)
+  tab.pointer_down()
+  wait(500ms)
+  tab.pointer_up()
+  tab.point_at(css("#stage"), 620.0, 400.0)
+  wait(750ms)
+  expect meters(tab) == 6
+}
+
+test "leaving the window lets go of a held key" {
+  tab = on_shore()
+  tab.press("3")
+  tab.key_down("right")
+  tab.hide()
+  tab.show()
+  wait(1s)
+  expect meters(tab) == 7
+}

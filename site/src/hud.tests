@@ -43,3 +43,18 @@ test "the panels fit a small phone, and keep clear of each other" {
     expect not box.overlaps(tab.bounding_box(css(".tools")))
   }
 }
+
+test "the bars and the gauge are drawn to their figures" {
+  tab = open_game()
+  tab.store(:local, "kelpie", `{"trust":30,"habits":{"approach":60}}`)
+  go_to_shore(tab)
+  wait(250ms)
+  track = tab.bounding_boxes(css(".track"))[0].width
+  expect tab.bounding_boxes(css(".fill")).map(box => percent(box.width, track)) == [30, 60, 20, 15]
+  gauge = tab.bounding_box(css(".gauge")).width
+  expect tab.bounding_boxes(css(".gauge span")).map(box => percent(box.width, gauge))
+    == [30, 36, 34]
+  expect tab.attribute(css(".gauge i"), "style") == "left: 4%;"
+}
+
+fn percent(part: F64, whole: F64) -> Int { (100.0 * part / whole).round().to_int_clamped() }

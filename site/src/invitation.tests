@@ -5,6 +5,7 @@ with test_tabs
 
 fn at_first_offer() -> BrowserTab {
   tab = open_game()
+  tab.store(:local, "kelpie", `{"trust":10}`)
   go_to_shore(tab)
 
   // There's nothing to accept yet.
@@ -30,7 +31,7 @@ test "refusing a trick earns trust, and explains the signs that were shown" {
   expect tab.texts(css(".ominous h3")) == shown.filter(sign => is_warning(sign))
   expect tab.has_text(css(".reckoning"), "It showed three warnings.")
   tab.click("Carry on")
-  expect progress(tab) == ["3", "20", "20", "15"]
+  expect progress(tab) == ["13", "20", "20", "15"]
 }
 
 test "climbing onto a trick ends in a soaking" {
@@ -41,5 +42,6 @@ test "climbing onto a trick ends in a soaking" {
   expect becomes_true(5s, () => tab.is_visible("Drookit!"))
   tab.click("Carry on")
   expect tab.is_visible("The end of evening 1") and tab.screen().contains("You squelch home.")
+  expect tab.texts(css(".changes li")) == ["Trust −6"]
   expect tab.screen().contains("It learned nothing tonight.")
 }
