@@ -66,7 +66,7 @@ pub data Tension {
   pressure: Pressure = 0,
   held_ms: Int = 0,
   // This is how far the player has eased off from their hardest pressing.
-  slack: Int = 0,
+  slack: Size = 0,
 }
 
 // Whether easing off now would teach something.
@@ -76,6 +76,7 @@ pub fn Tension.is_ready(self) -> Bool { @held_ms >= hold_ms }
 // measured against the kelpie as it stands now, so that its own moves never count as the player's.
 pub fn Tension.feel(edit self, before: Pressure, after: Pressure, ms: Int) -> Bool {
   claim if result { after < before and (old self).is_ready() and not @is_ready() }
+  claim if (old self).is_ready() and before - after >= release_drop { result }
 
   @pressure = after
   @slack = max(0, @slack + before - after)
