@@ -25,7 +25,7 @@ pub view Question() {
     @is_new = false
   }
 
-  <section class="dock panel story" aria-label="An offer">
+  <section class="dock panel story question" aria-label="An offer">
     <h2 role="alert">"It offers you its back"</h2>
     <p>
       "Study its "

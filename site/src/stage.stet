@@ -1,5 +1,7 @@
 // The canvas, which fills the window.
 import browser
+import page
+import ./art/camera { Overlay }
 import ./art/scene { Scene }
 import ./controls
 import ./game
@@ -12,6 +14,13 @@ var picture = Scene(game.tonight, window_size())
 fn window_size() -> Vector {
   (width, height) = Window.size()
   xy(F64(max(width, 1)), F64(max(height, 1)))
+}
+
+// This is measured, since the panel's height depends on the font and on how its words wrap.
+fn overlay() -> Overlay? {
+  panel = try page.rect(".question")
+  tools = try page.rect(".tools")
+  Overlay { panel_top: panel.y, tools_corner: xy(tools.x, tools.y + tools.height) }
 }
 
 // Gives the canvas a pixel for each of the screen's, up to a point, and returns how many that is
@@ -37,7 +46,7 @@ fn animate(canvas: HTMLCanvasElement) {
     ms = (now.floor() - last_frame.floor()).to_int_clamped(0, 250)
     last_frame = now
     if not notebook.is_open { game.advance(controls.intent(@picture.camera), ms) }
-    @picture.follow(game.tonight, window_size(), F64(ms) / 1000.0)
+    @picture.follow(game.tonight, window_size(), overlay(), F64(ms) / 1000.0)
     density = fit(canvas, window_size())
     pen.set_transform(density, 0, 0, density, 0, 0)
     @picture.draw(pen, game.tonight)

@@ -25,10 +25,14 @@ pub fn size_at(place: Vector) -> F64 {
 // centimeter.
 pub data Camera { focus: Vector, zoom: F64, window: Vector }
 
-pub fn Camera.framing(evening: Evening, window: Vector) -> Camera {
+// What lies over the canvas during an offer, in pixels: the top of the panel that asks the
+// question, and the bottom left corner of the buttons at the top right.
+pub data Overlay { panel_top: F64, tools_corner: Vector }
+
+pub fn Camera.framing(evening: Evening, window: Vector, overlay: Overlay? = none) -> Camera {
   match evening.phase {
     :waiting => title_shot(on_stage(evening.kelpie.position), window)
-    :offering(_) => two_shot(evening, window, 400.0, 0.7)
+    :offering(_) if overlay is some(cover) => offer_shot(evening, window, cover)
     :judged(_) | :over(_) =>
       two_shot(evening, window, 520.0, if window.x < 640.0 { 0.45 } else { 0.52 })
     else => two_shot(evening, window, 560.0, (1.0 - 160.0 / window.y).clamp(0.5, 0.66))
@@ -41,6 +45,30 @@ fn title_shot(kelpie: Vector, window: Vector) -> Camera {
   zoom = min(window.y / 520.0, window.x / (if is_upright { 400.0 } else { 760.0 }))
   offset = if is_upright { xy(-15.0, -20.0) } else { xy(-0.22 * window.x / zoom, -110.0) }
   Camera { focus: kelpie + offset, zoom, window }
+}
+
+// Every sign stays within this far of the kelpie's middle, and this far above the ground.
+const offer_reach = 240.0
+const offer_height = 250.0
+
+// A warning only counts if it can be seen, so this keeps the whole kelpie clear of the overlay.
+fn offer_shot(evening: Evening, window: Vector, overlay: Overlay) -> Camera {
+  kelpie = on_stage(evening.kelpie.position)
+  player = on_stage(evening.player.position)
+  left = min(kelpie.x - offer_reach, player.x - 100.0)
+  right = max(kelpie.x + offer_reach, player.x + 100.0)
+  ground = min(0.7 * window.y, overlay.panel_top - 12.0)
+
+  // The pair can fit either under the buttons or beside them.
+  corner = overlay.tools_corner
+  under = (ground - corner.y) / offer_height
+  beside = min(ground / offer_height, (2.0 * corner.x - window.x) / (right - left))
+  closest = min(window.x / (right - left), window.y / 512.0)
+
+  // A window may be too small to leave any room at all.
+  zoom = max(0.1, min(closest, max(under, beside)))
+  focus = xy((left + right) / 2.0, kelpie.y - (ground - window.y / 2.0) / zoom)
+  Camera { focus, zoom, window }
 }
 
 // Frames the player and the kelpie, showing at least `height` centimeters. Their feet are at

@@ -1,4 +1,9 @@
 import ../rules/bond { Bond }
+import ../rules/player { Intent }
+import ../rules/rides
+import ../rules/signs { Part, Sign }
+import ./pose { Pose }
+import ./skeleton { Leg, Skeleton }
 
 test "a place on the beach is found again from the pixel that shows it" {
   camera = Camera { focus: xy(120.0, -30.0), zoom: 0.8, window: xy(1280.0, 720.0) }
@@ -15,4 +20,84 @@ test "the player and the kelpie are both in view, however far apart" {
     pixel = camera.pixel_of(on_stage(place))
     expect 0.0 < pixel.x < window.x and 0.0 < pixel.y < window.y * 0.7
   }
+}
+
+fn offered_at(player_at: Vector, kelpie_from: Vector) -> Evening {
+  var evening = Evening { ..Evening.begin(Bond {}, 1), phase: :working }
+  evening.player.position = player_at
+  evening.kelpie.position = kelpie_from
+  rides.plan_offer(edit evening)
+  for _ in 0..400 { _ = evening.advance(Intent {}, 50) }
+  expect evening.phase is :offering(_)
+  evening
+}
+
+fn signs_of(part: Part) -> List<Sign> { Sign.all.filter(sign => sign.part == part) }
+
+// The furthest that an ear reaches, each hoof's sole, and the line of the tail.
+fn extremities(bones: Skeleton) -> List<Vector> {
+  var points = [-1.0, 0.0, 1.0].flat_map(spread => bones.tail(spread))
+  points.push(bones.poll() + xy(32.0, -32.0))
+  for leg in Leg.all { points.push(bones.joints(leg).fetlock + xy(0.0, 16.0)) }
+  points
+}
+
+// The corners of the box that holds the ears, tail and legs of all 64 offers, as they move.
+fn corners_of_every_offer() -> List<Vector> {
+  var low = Vector {}, high = Vector {}
+  for ears in signs_of(:ears) {
+    for tail in signs_of(:tail) {
+      for weight in signs_of(:weight) {
+        pose = Pose.offering([ears, tail, weight])
+        for frame in 0..100 {
+          for point in extremities(Skeleton { pose, time: F64(frame) / 20.0 }) {
+            low = xy(min(low.x, point.x), min(low.y, point.y))
+            high = xy(max(high.x, point.x), max(high.y, point.y))
+          }
+        }
+      }
+    }
+  }
+
+  [low, xy(low.x, high.y), xy(high.x, low.y), high]
+}
+
+test "wherever an offer is made, its signs are in the window and nothing is in front of them" {
+  corners = corners_of_every_offer()
+  player_at = xy(each(-11.0, -7.5, 0.0, 7.5, 11.0), each(0.3, 4.0))
+  evening = offered_at(player_at, xy(each(-10.0, 10.0), 2.0))
+  (place, facing) = (evening.kelpie.position, evening.kelpie.facing)
+  points = corners.map(corner => on_stage(place) + xy(corner.x * facing, corner.y) * size_at(place))
+
+  // The player and their lantern reach less than half a meter toward it.
+  expect points.all(point => (on_stage(player_at).x - point.x) * facing > 50.0)
+
+  for width in 320..=2560 by 40 {
+    for height in 320..=1440 by 40 {
+      for panel_height in [120.0, 200.0] {
+        window = xy(F64(width), F64(height))
+        tools_corner = if width <= 640 {
+          xy(window.x - 46.0, 78.0)
+        } else {
+          xy(window.x - 162.0, 44.0)
+        }
+
+        overlay = Overlay { panel_top: window.y - panel_height, tools_corner }
+        camera = Camera.framing(evening, window, overlay: overlay)
+        for pixel in points.map(point => camera.pixel_of(point)) {
+          expect 0.0 < pixel.x < window.x and 0.0 < pixel.y < overlay.panel_top
+          expect pixel.x < tools_corner.x or pixel.y > tools_corner.y
+        }
+
+        // An ear, which is 27 centimeters long, is never shrunk to a speck to make it fit.
+        expect 27.0 * camera.zoom > 9.0
+      }
+    }
+  }
+}
+
+test "a panel that fills the window doesn't turn the picture over" {
+  evening = offered_at(xy(0.0, 2.0), xy(5.0, 2.0))
+  overlay = Overlay { panel_top: each(0.0, 12.0), tools_corner: xy(54.0, 78.0) }
+  expect Camera.framing(evening, xy(100.0, 100.0), overlay: overlay).zoom > 0.0
 }

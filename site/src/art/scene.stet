@@ -4,7 +4,7 @@ import ../rules/evening { Evening }
 import ../rules/vector { Vector }
 import ./backdrop
 import ./beach
-import ./camera { Camera }
+import ./camera { Camera, Overlay }
 import ./creature { Creature }
 import ./cues
 import ./figure { Figure }
@@ -24,7 +24,7 @@ pub fn Scene.new(evening: Evening, window: Vector) -> Scene {
   Scene { camera: Camera.framing(evening, window) }
 }
 
-pub fn Scene.follow(edit self, evening: Evening, window: Vector, seconds: F64) {
+pub fn Scene.follow(edit self, evening: Evening, window: Vector, overlay: Overlay?, seconds: F64) {
   @time += seconds
   aurora_due = if is_crossing(evening) { 1.0 } else { 0.0 }
   @offshore = min(aurora_due, @offshore + seconds * max(0.0, -evening.kelpie.position.y) / 20.0)
@@ -32,7 +32,7 @@ pub fn Scene.follow(edit self, evening: Evening, window: Vector, seconds: F64) {
   @darkness += (max(evening.darkness(), aurora_due) - @darkness) * paint.easing(1.5, seconds)
   @creature.follow(evening, @time, seconds)
   @figure.follow(evening, @time, seconds)
-  @camera.drift_toward(Camera.framing(evening, window), seconds)
+  @camera.drift_toward(Camera.framing(evening, window, overlay: overlay), seconds)
 }
 
 pub fn Scene.draw(self, pen: Pen, evening: Evening) {
