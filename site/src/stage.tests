@@ -1,6 +1,11 @@
 // These read the canvas back, since the player goes by what's drawn.
 import test_tabs { BrowserTab, TestColor, becomes_true, css, wait }
 import ./helpers { advice, await_offer, go_to_shore, open_game, press_on_it, signs_shown }
+import ./onlooker { Onlooker, is_coat, is_weed }
+import ./rules/bond { Bond }
+import ./rules/evening { Evening }
+import ./rules/offer { Offer }
+import ./rules/signs { Sign }
 
 with test_tabs
 
@@ -27,10 +32,6 @@ test "the tag lights up green for a lesson and red for a vice, once the pressure
   expect becomes_true(10s, () => advice(tab).starts_with("Hold steady."))
   expect tag_colors(tab) == [red]
 }
-
-fn is_coat(color: TestColor) -> Bool { color.r > 120 and color.g > 150 and color.b > 170 }
-
-fn is_weed(color: TestColor) -> Bool { color.g > color.r + 50 and color.g > color.b }
 
 // This looks at every frame, since `becomes_true` can miss something so quick.
 fn comes_and_goes(is_there: fn() -> Bool) -> Bool {
@@ -61,4 +62,72 @@ test "an offer's warnings are there to be seen" {
   expect comes_and_goes(
     () => List.filled_by(6, step => color_at(tab, 1005, 270 + 10 * step)).any(is_weed)
   )
+}
+
+// Where the two of them stand for an offer, if the player is at one end of the beach.
+fn offer_at_end(facing: F64) -> Evening {
+  var evening = Evening.begin(Bond {}, 1)
+  evening.phase = :offering(Offer.decide(0, :impish, 0, edit evening.rng))
+  evening.player.position = xy(11.0 * facing, 2.0)
+  evening.kelpie.position = xy(8.2 * facing, 2.0)
+  evening.kelpie.facing = facing
+  evening
+}
+
+// Waits for the next offer. Each time that an evening begins, it strides off by holding `key`.
+fn await_offer_at_end(tab: BrowserTab, key: Str) {
+  tab.resize(640, 320)
+  tab.set_frame_rate(4)
+  while not tab.is_visible("Climb on") {
+    for start in ["Go down to the shore", "Come back tomorrow"] {
+      if not tab.is_visible(start) { continue }
+      tab.click(start)
+      tab.press("3")
+      tab.key_down(key)
+      wait(6s)
+      tab.key_up(key)
+    }
+
+    wait(1s)
+  }
+}
+
+// The width, the height and the pixel ratio.
+const windows = [(640, 320, 1.0), (320, 320, 2.0), (320, 480, 1.5), (960, 540, 1.0)]
+
+// Refuses offers until every sign has been read from the picture, in each of the windows.
+fn read_every_sign(key: Str, facing: F64) {
+  tab = open_game()
+
+  // A gentle kelpie offers most often.
+  tab.store(:local, "kelpie", `{"trust":100,"habits":{"approach":80,"stand":80,"accept_brush":80}}`)
+  var unseen: List<Text> = Sign.all.map(sign => "{sign.title}")
+  while not unseen.is_empty() {
+    await_offer_at_end(tab, key)
+    shown = signs_shown(tab)
+    if shown.any(title => unseen.has(title)) {
+      // The camera is given time to come to rest.
+      wait(2s)
+      tab.set_frame_rate(onlooker.frames_a_second)
+      for (width, height, pixel_ratio) in windows {
+        tab.resize(width, height, pixel_ratio: pixel_ratio)
+        wait(250ms)
+        expect Onlooker(tab, offer_at_end(facing)).signs().map(sign => "{sign.title}") == shown
+      }
+    }
+
+    unseen.retain(title => not shown.has(title))
+    tab.press("n")
+    tab.click("Carry on")
+  }
+}
+
+test "all twelve signs are in plain sight when it faces left" {
+  set_time_limit(10m)
+  read_every_sign("left", -1.0)
+}
+
+test "all twelve signs are in plain sight when it faces right" {
+  set_time_limit(10m)
+  read_every_sign("right", 1.0)
 }
