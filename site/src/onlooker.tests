@@ -39,41 +39,49 @@ pub fn is_coat(color: TestColor) -> Bool { color.r > 120 and color.g > 150 and c
 pub fn is_weed(color: TestColor) -> Bool { color.g > color.r + 50 and color.g > color.b }
 
 // The lantern warms the front hooves a little.
-fn is_hoof(color: TestColor) -> Bool { color.r is 27..=30 and color.g is 38..=40 and color.b is 56..=57 }
+fn is_hoof(color: TestColor) -> Bool {
+  color.r is 27..=30 and color.g is 38..=40 and color.b is 56..=57
+}
 
-table weight_by(is_rump_high: Bool, is_haunch_low: Bool, is_hind_cocked: Bool, is_fore_down: Bool, is_knee_out: Bool) -> Sign? {
-  true | false | false | true | false => :weight_square
-  true | false | true | true | false => :weight_resting
-  false | true | false | true | false => :weight_coiled
-  true | false | false | false | true => :weight_tipping
-  _ | _ | _ | _ | _ => none
+table weight_by(
+  is_rump_high: Bool,
+  is_haunch_low: Bool,
+  is_hind_cocked: Bool,
+  is_fore_down: Bool,
+  is_knee_out: Bool,
+) -> Sign? {
+  true  | false | false | true  | false => :weight_square
+  true  | false | true  | true  | false => :weight_resting
+  false | true  | false | true  | false => :weight_coiled
+  true  | false | false | false | true  => :weight_tipping
+  _     | _     | _     | _     | _     => none
 }
 
 // The top of its head and the root of its tail go with its weight.
 table landmarks(weight: Sign) -> (Vector, Vector) {
   :weight_resting => (xy(119.0, -184.0), xy(-81.0, -137.0))
-  :weight_coiled => (xy(88.0, -177.0), xy(-110.0, -106.0))
+  :weight_coiled  => (xy(88.0, -177.0), xy(-110.0, -106.0))
   :weight_tipping => (xy(146.0, -181.0), xy(-53.0, -142.0))
-  else => (xy(120.0, -184.0), xy(-80.0, -141.0))
+  else            => (xy(120.0, -184.0), xy(-80.0, -141.0))
 }
 
 // How much of a second something spent at one spot.
 type Seen = steady | fleeting | absent
 
 table ears_by(upright: Seen, drooping: Seen, flat: Seen) -> Sign? {
-  :steady | _ | :absent => :ears_pricked
-  :absent | :steady | :absent => :ears_lolling
-  :absent | :absent | :steady => :ears_pinned
-  :fleeting | _ | _ => :ears_flicking
-  _ | _ | _ => none
+  :steady   | _       | :absent => :ears_pricked
+  :absent   | :steady | :absent => :ears_lolling
+  :absent   | :absent | :steady => :ears_pinned
+  :fleeting | _       | _       => :ears_flicking
+  _         | _       | _       => none
 }
 
 table tail_by(hanging: Seen, arched: Seen, flung: Seen, tucked: Seen) -> Sign? {
-  :steady | :absent | :absent | :absent => :tail_loose
-  :absent | :steady | :absent | :absent => :tail_carried
+  :steady | :absent | :absent   | :absent => :tail_loose
+  :absent | :steady | :absent   | :absent => :tail_carried
   :absent | :absent | :fleeting | :absent => :tail_lashing
-  :absent | :absent | :absent | :steady => :tail_clamped
-  _ | _ | _ | _ => none
+  :absent | :absent | :absent   | :steady => :tail_clamped
+  _       | _       | _         | _       => none
 }
 
 // Watches for a second, and gives the ears, the tail and the weight, or as many as it can make out.

@@ -5,7 +5,7 @@ import ./habits { Behavior, full_strength }
 import ./kelpie { Kelpie, Nerves }
 import ./offer { Offer }
 import ./player { Intent, Player }
-import ./pressure { Tension, noticed_pressure }
+import ./pressure { Pressure, Tension, eases_off, noticed_pressure }
 import ./rides { Verdict }
 import ./temper { Mood }
 import ./vector { Vector, xy }
@@ -100,11 +100,24 @@ pub fn Evening.taught(self, behavior: Behavior) -> Int {
   @lessons.filter(lesson => lesson.behavior == behavior).sum(lesson => lesson.gain)
 }
 
+// The pressure that the player puts on the kelpie now.
+pub spec fn Evening.pressure_now(self) -> Pressure { @kelpie.sense(@player).pressure() }
+
+// The pressure once the player has followed `intent` for a moment, if the kelpie stays where it is.
+pub spec fn Evening.pressure_after(self, intent: Intent, ms: Int) -> Pressure {
+  var player = @player
+  holds_brush = intent.holds_brush and @bond.allows_brush()
+  player.walk(Intent { ..intent, holds_brush }, @kelpie.position, F64(ms) / 1000.0)
+  @kelpie.sense(player).pressure()
+}
+
 // Lets a moment pass, and returns what was learned if the player released the pressure in it.
 pub fn Evening.advance(edit self, intent: Intent, ms: Int) -> Lesson? {
   require ms > 0
   spec before = old @bond.habits
   spec doing = old @kelpie.behavior
+  spec felt = (old self).pressure_after(intent, ms)
+  spec has_eased_off = eases_off(old @tension, (old self).pressure_now(), felt)
 
   // Releasing pressure strengthens only the behavior happening at that moment.
   claim every other: Behavior {
@@ -119,6 +132,32 @@ pub fn Evening.advance(edit self, intent: Intent, ms: Int) -> Lesson? {
 
   // It never learns anything behind the player's back, or from pressure that it hadn't felt.
   claim if result is none { @bond.habits == before } else { (old @tension).is_ready() }
+
+  // There's a lesson exactly when the player eases off after a hold.
+  claim (result is not none)
+    == (old @phase == :working and old @tension.held_ms >= 1500 and has_eased_off)
+
+  // The hold builds for as long as the kelpie feels pressure that isn't eased, and at no other
+  // time.
+  claim if old @phase == :working and @phase == :working and felt >= 30 and not has_eased_off {
+    @tension.held_ms == min(old @tension.held_ms + ms, 1500)
+  } else if old @phase == :working {
+    @tension.held_ms == 0
+  } else {
+    @tension == old @tension
+  }
+
+  // The player gets time to teach, since only a fright, the dark or an offer stops the work.
+  claim @elapsed_ms == old @elapsed_ms + (if old @phase == :working { ms } else { 0 })
+  claim if old @phase == :working {
+    match @phase {
+      :working => @alarm < bolting_alarm
+      :bolting => felt > (old self).tolerance() or old @alarm >= bolting_alarm
+      :leaving => @elapsed_ms >= 70_000
+      :sidling(_) => @elapsed_ms >= (old @last_offer_ms else 0) + 12_000
+      else => false
+    }
+  }
 
   // An offer that's showing was decided at an earlier moment, and hasn't changed since.
   claim if @phase is :offering(offer) {

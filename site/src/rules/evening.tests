@@ -79,3 +79,76 @@ test "it goes home at dark" {
   evening.run(Intent {}, 5000)
   expect evening.phase is :over(_)
 }
+
+test "a held pressure teaches nothing until the very moment that it's eased" {
+  var evening = at_work(:stand)
+  for _ in 0..500 { expect evening.advance(stare, 20) is none }
+  expect evening.advance(Intent {}, 20) == Lesson { behavior: :stand, gain: 8 }
+}
+
+type Way = Int where -1 <= it <= 1
+type Moments = Int where 1 <= it <= 100
+
+// The player holds the controls one way for a while.
+data Move {
+  along: Way,
+  inland: Way,
+  pace: pressure.Pace,
+  is_looking: Bool,
+  holds_brush: Bool,
+  moments: Moments,
+}
+
+type Moves = List<Move> where it.size <= 6
+
+// Refuses any offer.
+fn Evening.step(edit self, intent: Intent) -> Lesson? {
+  rides.answer(edit self, false)
+  rides.carry_on(edit self)
+  @advance(intent, 50)
+}
+
+fn after_moves(seed: u16, trust: temper.Trust, habits: Habits, moves: Moves) -> Evening {
+  var evening = Evening.begin(Bond { evenings: 1, trust, habits }, seed)
+  evening.run(Intent {}, 5000)
+  for Move { along, inland, pace, is_looking, holds_brush, moments } in moves {
+    intent = Intent { direction: xy(F64(along), F64(inland)), pace, is_looking, holds_brush }
+    for _ in 0..moments { _ = evening.step(intent) }
+  }
+
+  evening
+}
+
+test "whatever came before, a player who keeps still teaches nothing, and night falls" (
+  seed: u16,
+  trust: temper.Trust,
+  habits: Habits,
+  moves: Moves,
+) {
+  var evening = after_moves(seed, trust, habits, moves)
+  still = Intent { ..evening.player.intent, direction: Vector {} }
+
+  // Stopping may itself be a release.
+  _ = evening.step(still)
+  for _ in 0..6000 { expect evening.step(still) is none }
+  expect evening.phase is :over(_)
+}
+
+test "whatever came before, a player who presses and then looks away teaches it something" (
+  seed: u16,
+  trust: temper.Trust,
+  habits: Habits,
+  moves: Moves,
+) {
+  var evening = after_moves(seed, trust, habits, moves)
+  while not (evening.tension.is_ready() and evening.player.intent == stare) {
+    expect evening.phase is not :over(_)
+    toward = evening.kelpie.position - evening.player.position
+    _ = evening.step(
+      if toward.length() > 4.5 { Intent { ..stare, direction: toward } } else { stare }
+    )
+  }
+
+  doing = evening.kelpie.behavior
+  expect evening.step(Intent {})?.behavior == doing
+}

@@ -61,6 +61,16 @@ pub proof fn easing_never_presses(stance: Stance, farther_cm: u16) {
   }
 }
 
+// From a standstill, doing as the advice says is always enough. Only pressure that's off the top of
+// the gauge can swallow the drop.
+pub proof fn advice_always_eases(stance: Stance, tension: Tension) {
+  require stance.heading == :neither and 30 <= stance.pressure() < 100
+  claim eases_off(tension, stance.pressure(), Stance { ..stance, heading: :away }.pressure())
+  claim if stance.is_looking {
+    eases_off(tension, stance.pressure(), Stance { ..stance, is_looking: false }.pressure())
+  }
+}
+
 // What the kelpie has felt lately.
 pub data Tension {
   pressure: Pressure = 0,
@@ -72,11 +82,25 @@ pub data Tension {
 // Whether easing off now would teach something.
 pub fn Tension.is_ready(self) -> Bool { @held_ms >= hold_ms }
 
+// The pressure is falling, and has fallen by 12 since its peak. The claims give their own figures,
+// so that a slip in a constant can't change them too.
+pub spec fn eases_off(tension: Tension, before: Pressure, after: Pressure) -> Bool {
+  after < before and tension.slack + before - after >= 12
+}
+
 // Feels a change in the player's stance, and returns whether it was a release. Both pressures are
 // measured against the kelpie as it stands now, so that its own moves never count as the player's.
 pub fn Tension.feel(edit self, before: Pressure, after: Pressure, ms: Int) -> Bool {
   claim if result { after < before and (old self).is_ready() and not @is_ready() }
   claim if (old self).is_ready() and before - after >= release_drop { result }
+  claim result == (old @held_ms >= 1500 and eases_off(old self, before, after))
+
+  // A hold grows with the time that it's felt for, and anything else ends it.
+  claim if after >= 30 and not eases_off(old self, before, after) {
+    @held_ms == min(old @held_ms + ms, 1500) and @slack == max(0, old @slack + before - after)
+  } else {
+    @held_ms == 0 and @slack == 0
+  }
 
   @pressure = after
   @slack = max(0, @slack + before - after)
