@@ -164,6 +164,21 @@ pub fn Evening.advance(edit self, intent: Intent, ms: Int) -> Lesson? {
     old @phase == :sidling(offer) or old @phase == :offering(offer)
   }
 
+  // An offer is decided once, as the work stops, by the trust and the mood of that moment.
+  claim if @phase is :sidling(offer) and old @phase != :sidling(offer) {
+    old @phase == :working and offer.trust == @bond.trust and offer.mood == @mood
+  }
+
+  // From then on it's neither changed nor withdrawn, and time never answers for the player.
+  claim match old @phase {
+    :sidling(offer) => @phase == :sidling(offer) or @phase == :offering(offer)
+    :offering(offer) => @phase == :offering(offer)
+    else => true
+  }
+
+  claim @phase.verdict() == (old @phase).verdict()
+  claim old @phase == :working or (@bond == old @bond and @mood == old @mood)
+
   seconds = F64(ms) / 1000.0
   match copy @phase {
     :working => return @work(intent, ms)

@@ -8,11 +8,16 @@ pub type Whim = Int where 0 <= it < 100
 
 // Only this file can make an Offer, and nothing changes one once it's made.
 pub type Offer {
+  // It keeps what it was decided by, so that a claim can say where those came from.
+  pub readonly trust: Trust,
+  pub readonly mood: Mood,
+  pub readonly whim: Whim,
   pub readonly is_honest: Bool,
   pub readonly ears: Sign,
   pub readonly tail: Sign,
   pub readonly weight: Sign,
 }
+  claim @is_honest == means_well(@trust, @mood, @whim)
   claim @ears.part == :ears and @tail.part == :tail and @weight.part == :weight
   // Every false offer shows at least two warning signs.
   claim @is_honest or warnings_among(@ears, @tail, @weight) >= 2
@@ -25,13 +30,20 @@ fn warnings_among(ears: Sign, tail: Sign, weight: Sign) -> Int {
 
 pub fn Offer.warnings(self) -> Int { warnings_among(@ears, @tail, @weight) }
 
-pub fn Offer.signs(self) -> List<Sign> { [@ears, @tail, @weight] }
+// The picture and its description are both made from this list.
+pub fn Offer.signs(self) -> List<Sign> {
+  claim result.map(sign => sign.part) == [:ears, :tail, :weight]
+  claim (result.count(sign => sign.is_warning) >= 2) == not @is_honest
+
+  [@ears, @tail, @weight]
+}
 
 pub fn means_well(trust: Trust, mood: Mood, whim: Whim) -> Bool { whim < honesty(trust, mood) }
 
 // The kelpie makes up its mind first, and its body follows. `rng` only picks which signs show.
 pub fn Offer.decide(trust: Trust, mood: Mood, whim: Whim, edit rng: Rng) -> Offer {
   claim result.is_honest == means_well(trust, mood, whim)
+  claim result.trust == trust and result.mood == mood and result.whim == whim
 
   is_honest = means_well(trust, mood, whim)
 
@@ -39,6 +51,9 @@ pub fn Offer.decide(trust: Trust, mood: Mood, whim: Whim, edit rng: Rng) -> Offe
   // they all agree.
   odd_one = rng.below(4)
   Offer {
+    trust,
+    mood,
+    whim,
     is_honest,
     ears: sign_for(:ears, is_honest == (odd_one == 0), rng.chance(0.5)),
     tail: sign_for(:tail, is_honest == (odd_one == 1), rng.chance(0.5)),
@@ -50,6 +65,21 @@ pub fn Offer.decide(trust: Trust, mood: Mood, whim: Whim, edit rng: Rng) -> Offe
 pub proof fn kindness_never_backfires(less: Trust, more: Trust, mood: Mood, whim: Whim) {
   claim if less <= more and means_well(less, mood, whim) {
     means_well(more, mood, whim) and means_well(more, temper.sweetened(mood), whim)
+  }
+}
+
+// Two more points of trust, or the next better mood, turns some trick into an honest offer.
+pub proof fn trust_and_mood_both_count(less: Trust, more: Trust, mood: Mood) {
+  claim if less + 2 <= more {
+    any whim: Whim {
+      means_well(more, mood, whim) and not means_well(less, mood, whim)
+    }
+  }
+
+  claim if mood != :placid {
+    any whim: Whim {
+      means_well(less, temper.sweetened(mood), whim) and not means_well(less, mood, whim)
+    }
   }
 }
 

@@ -1,6 +1,6 @@
 // The course of an offer, from the kelpie's sidling up to the end of the ride.
 import ./evening { Evening }
-import ./offer { Offer }
+import ./offer { Offer, means_well }
 import ./shore
 import ./vector { Vector, xy }
 
@@ -39,7 +39,18 @@ pub fn is_due(evening: Evening) -> Bool {
   evening.elapsed_ms >= (evening.last_offer_ms.map(ms => ms + gap_ms) else min(gap_ms, 25_000))
 }
 
+spec fn next_roll(evening: Evening) -> Int {
+  var dice = evening.rng
+  dice.below(100)
+}
+
 pub fn plan_offer(edit evening: Evening) {
+  // The kelpie goes by its own trust and mood, and nothing shows yet.
+  claim evening.phase is :sidling(planned)
+    and planned.is_honest
+      == means_well(old evening.bond.trust, old evening.mood, next_roll(old evening))
+  claim evening.bond == old evening.bond and evening.mood == old evening.mood
+
   whim = evening.rng.below(100)
   offer = Offer.decide(evening.bond.trust, evening.mood, whim, edit evening.rng)
   evening.last_offer_ms = evening.elapsed_ms

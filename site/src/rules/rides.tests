@@ -2,6 +2,7 @@ import random
 import ./bond { Bond }
 import ./habits { Habits }
 import ./player { Intent }
+import ./pressure { Pace }
 import ./temper
 
 const schooled = Habits { approach: 80, stand: 80, accept_brush: 80 }
@@ -37,6 +38,21 @@ test "an offer goes by the trust and the mood of the moment" {
   expect honest_of_500(0, :stormy) < 25
   expect 90 < honest_of_500(0, :placid) < 150
   expect 230 < honest_of_500(100, :stormy) < 290
+}
+
+test "the offer that it sidles up with is the one that it makes, whatever the player does" (
+  seed: u8,
+  pace: Pace,
+) {
+  var evening = Evening.begin(Bond { trust: 70 }, seed)
+  wait(edit evening, 10)
+  plan_offer(edit evening)
+  :sidling(planned) = copy evening.phase else panic("It has planned nothing.")
+  charge = Intent { direction: xy(1.0, 0.0), pace, is_looking: true }
+  for _ in 0..20 { _ = evening.advance(charge, 50) }
+  expect evening.phase == :sidling(planned)
+  for _ in 0..200 { _ = evening.advance(charge, 50) }
+  expect evening.phase == :offering(planned)
 }
 
 test "each answer has its own consequence, and only the first counts" {
