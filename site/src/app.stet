@@ -7,8 +7,22 @@ import ./game
 import ./hud
 import ./invitation
 import ./notebook { Notebook }
+import ./rules/evening { Evening }
+import ./rules/habits { Habits }
+import ./rules/offer { Offer }
+import ./rules/rides
 import ./sound
 import ./stage { Stage }
+
+// No handler teaches the kelpie or makes up its mind, except by letting a moment pass.
+claim never uses Habits.reinforce except [Evening.advance]
+claim never uses Offer.decide except [Evening.advance]
+
+// Nor does one take a step of the evening out of turn.
+claim never uses Evening.break_off except [Evening.advance]
+claim never uses rides.sidle except [Evening.advance]
+claim never uses rides.ride except [Evening.advance]
+claim never uses Evening.resume_work except [Evening.advance, rides.carry_on]
 
 fn press_key(event: KeyEvent) {
   if game.is_afoot { controls.press_key(event) } else { invitation.press_key(event) }

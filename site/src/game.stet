@@ -2,6 +2,7 @@
 import storage
 import ./rules/bond { Bond }
 import ./rules/evening { Evening }
+import ./rules/habits { Behavior }
 import ./rules/player { Intent }
 import ./rules/rides
 
@@ -28,6 +29,13 @@ task save {
 pub fn start_over() { @tonight = Evening.awaited(Bond {}) }
 
 pub fn begin_evening() {
+  claim every behavior: Behavior {
+    @tonight.bond.habits.strength(behavior) <= (old @tonight.bond.habits).strength(behavior)
+  }
+
+  claim identical(@tonight, old @tonight)
+    or (old @tonight.phase is :waiting | :over(_) and @tonight.phase == :arriving)
+
   if @tonight.phase is not (:waiting | :over(..)) { return }
   @tonight = Evening.begin(@tonight.bond, Random.below(1_000_000_000))
 }

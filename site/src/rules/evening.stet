@@ -65,6 +65,8 @@ pub data Evening {
 
 // The scene before play, with the kelpie watching from the shallows.
 pub fn Evening.awaited(bond: Bond) -> Evening {
+  claim result.bond == bond and result.phase == :waiting
+
   kelpie = Kelpie { position: xy(0.5, -0.6) }
   Evening {
     bond,
@@ -77,6 +79,24 @@ pub fn Evening.awaited(bond: Bond) -> Evening {
 }
 
 pub fn Evening.begin(take bond: Bond, seed: Int) -> Evening {
+  spec before = old bond.habits
+
+  // The night strengthens no habit, and takes away no lesson and no trust.
+  claim every behavior: Behavior {
+    result.bond.habits.strength(behavior) <= before.strength(behavior)
+  }
+
+  claim every lesson: Behavior {
+    if lesson.is_lesson {
+      result.bond.habits.strength(lesson) == before.strength(lesson)
+    }
+  }
+
+  claim result.bond.trust == old bond.trust
+
+  // It comes ashore with no offer in mind, and no hold to be released from.
+  claim result.phase == :arriving and result.tension.held_ms == 0 and result.lessons.is_empty()
+
   var rng = random.new(seed)
   mood = if bond.evenings == 0 { Mood.impish } else { Mood.all[rng.below(Mood.all.size)] }
   bond.evenings += 1
@@ -132,6 +152,9 @@ pub fn Evening.advance(edit self, intent: Intent, ms: Int) -> Lesson? {
 
   // It never learns anything behind the player's back, or from pressure that it hadn't felt.
   claim if result is none { @bond.habits == before } else { (old @tension).is_ready() }
+
+  // What the page reports is what was learned.
+  claim @lessons == (if result is some(lesson) { old @lessons + [lesson] } else { old @lessons })
 
   // There's a lesson exactly when the player eases off after a hold.
   claim (result is not none)

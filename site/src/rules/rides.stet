@@ -78,7 +78,9 @@ pub fn answer(edit evening: Evening, is_accepted: Bool) {
     identical(evening, old evening)
   }
 
+  // Refusing isn't a release.
   claim evening.bond.habits == old evening.bond.habits
+  claim evening.tension == old evening.tension
 
   :offering(offer) = evening.phase else return
   outcome = outcome_of(is_accepted, offer.is_honest, evening.bond.is_gentle())
@@ -116,6 +118,17 @@ pub fn ride(edit evening: Evening, verdict: Verdict, goal: Vector, seconds: F64)
 
 // Goes on from a verdict that the player has read.
 pub fn carry_on(edit evening: Evening) {
+  // It teaches nothing, and leaves no hold for the next moment to release.
+  claim evening.bond == old evening.bond and evening.mood == old evening.mood
+  claim evening.tension == old evening.tension
+
+  // It leads home or back to work, and never to an offer.
+  claim if old evening.phase is :judged(shown) {
+    evening.phase == (if shown.outcome is :soaked | :crossed { :over(shown) } else { :working })
+  } else {
+    identical(evening, old evening)
+  }
+
   :judged(verdict) = evening.phase else return
   if verdict.outcome.ends_evening { evening.phase = :over(verdict) } else { evening.resume_work() }
 }
