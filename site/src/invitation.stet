@@ -11,8 +11,11 @@ pub const answers: List<Command<Bool>> = [
 
 var listener = shortcuts.Listener()
 
+// A key that's held down would answer before a single sign had been drawn.
 pub fn press_key(event: KeyEvent) {
-  if @listener.press(event, answers) is some(is_accepted) { game.answer(is_accepted) }
+  if @listener.press(event, answers) is some(is_accepted) and not event.repeat {
+    game.answer(is_accepted)
+  }
 }
 
 // This view isn't given the offer, so it can't give anything away.

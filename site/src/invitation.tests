@@ -45,3 +45,16 @@ test "climbing onto a trick ends in a soaking" {
   expect tab.texts(css(".changes li")) == ["Trust −6"]
   expect tab.screen().contains("It learned nothing tonight.")
 }
+
+test "a key that was already held down can't answer before the signs are drawn" {
+  set_time_limit(2m)
+  tab = open_game()
+  go_to_shore(tab)
+  tab.key_down("y")
+  expect becomes_true(60s, () => tab.is_visible("Climb on"))
+  tab.key_repeat("y")
+  expect tab.is_visible("Climb on")
+  tab.key_up("y")
+  tab.press("y")
+  expect not tab.is_visible("Climb on")
+}
