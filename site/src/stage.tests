@@ -1,6 +1,8 @@
 // These read the canvas back, since the player goes by what's drawn.
 import test_tabs { BrowserTab, TestColor, becomes_true, css, wait }
-import ./helpers { advice, await_offer, go_to_shore, open_game, press_on_it, signs_shown }
+import ./helpers {
+  advice, await_offer, go_to_shore, is_warning, open_game, press_on_it, signs_shown,
+}
 import ./onlooker { Onlooker, is_coat, is_weed }
 import ./rules/bond { Bond }
 import ./rules/evening { Evening }
@@ -76,7 +78,7 @@ fn offer_at_end(facing: F64) -> Evening {
 
 // Waits for the next offer. Each time that an evening begins, it strides off by holding `key`.
 fn await_offer_at_end(tab: BrowserTab, key: Str) {
-  tab.resize(640, 320)
+  tab.resize(320, 320)
   tab.set_frame_rate(4)
   while not tab.is_visible("Climb on") {
     for start in ["Go down to the shore", "Come back tomorrow"] {
@@ -93,7 +95,7 @@ fn await_offer_at_end(tab: BrowserTab, key: Str) {
 }
 
 // The width, the height and the pixel ratio.
-const windows = [(640, 320, 1.0), (320, 320, 2.0), (320, 480, 1.5), (960, 540, 1.0)]
+const windows = [(320, 320, 2.0), (640, 320, 1.0), (320, 480, 1.5), (960, 540, 1.0)]
 
 // Refuses offers until every sign has been read from the picture, in each of the windows.
 fn read_every_sign(key: Str, facing: F64) {
@@ -118,6 +120,8 @@ fn read_every_sign(key: Str, facing: F64) {
 
     unseen.retain(title => not shown.has(title))
     tab.press("n")
+    is_trick = shown.count(title => is_warning(title)) >= 2
+    expect tab.is_visible(if is_trick { "You saw through it" } else { "It meant it" })
     tab.click("Carry on")
   }
 }
