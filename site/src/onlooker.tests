@@ -86,7 +86,8 @@ table tail_by(hanging: Seen, arched: Seen, flung: Seen, tucked: Seen) -> Sign? {
 
 // Watches for a second, and gives the ears, the tail and the weight, or as many as it can make out.
 pub fn Onlooker.signs(self) -> List<Sign> {
-  // These keep clear of the foam behind it, from 82 to 108 centimeters up, which is as pale as a coat.
+  // These keep clear of the foam behind it, from 82 to 108 centimeters up, which is as pale as a
+  // coat.
   weight = weight_by(
     is_coat(@color_at(xy(-40.0, -140.0))),
     is_coat(@color_at(xy(-98.0, -74.0))),
