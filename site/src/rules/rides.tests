@@ -49,9 +49,11 @@ test "the offer that it sidles up with is the one that it makes, whatever the pl
   plan_offer(edit evening)
   :sidling(planned) = copy evening.phase else panic("It has planned nothing.")
   charge = Intent { direction: xy(1.0, 0.0), pace, is_looking: true }
-  for _ in 0..20 { _ = evening.advance(charge, 50) }
-  expect evening.phase == :sidling(planned)
-  for _ in 0..200 { _ = evening.advance(charge, 50) }
+  for _ in 0..220 {
+    _ = evening.advance(charge, 50)
+    expect evening.phase == :sidling(planned) or evening.phase == :offering(planned)
+  }
+
   expect evening.phase == :offering(planned)
 }
 
