@@ -35,3 +35,16 @@ test "the game goes on when nothing can be saved" {
   teach_an_approach(tab)
   expect progress(tab) == ["1", "28", "20", "15"]
 }
+
+test "a tab that slept through another's play doesn't save over it" {
+  tab = open_game()
+  tab.hide()
+  tab.store(:local, "kelpie", `{"evenings":9,"trust":90}`, is_heard: false)
+  tab.show()
+  tab.click("Go down to the shore")
+  wait(250ms)
+  expect tab.is_visible("After 9 evenings, it knows your step.")
+  tab.reload()
+  tab.click("Go down to the shore")
+  expect tab.is_visible("Evening 10") and progress(tab) == ["90", "20", "20", "15"]
+}
