@@ -1,5 +1,6 @@
-import test_tabs { wait }
-import ./helpers { go_to_shore, open_game, progress, teach_an_approach }
+import json
+import test_tabs { BrowserTab, becomes_true, role, wait }
+import ./helpers { advice, go_to_shore, open_game, press_on_it, progress, teach_an_approach }
 
 with test_tabs
 
@@ -47,4 +48,49 @@ test "a tab that slept through another's play doesn't save over it" {
   tab.reload()
   tab.click("Go down to the shore")
   expect tab.is_visible("Evening 10") and progress(tab) == ["90", "20", "20", "15"]
+}
+
+type Deed = begin | teach | frighten | start_over
+
+// Leads up to a deed that changes the bond, and calls `just_before` at the last moment.
+fn carry_out(tab: BrowserTab, deed: Deed, just_before: fn()) {
+  if deed != :begin { go_to_shore(tab) }
+  match deed {
+    :begin => {
+      just_before()
+      tab.click("Go down to the shore")
+    }
+    :teach => {
+      press_on_it(tab)
+      expect becomes_true(20s, () => advice(tab).starts_with("Now!"))
+      just_before()
+      tab.press("space")
+    }
+    :frighten => {
+      just_before()
+      tab.press("space")
+      tab.press("3")
+      tab.key_down("right")
+      wait(3s)
+    }
+    :start_over => {
+      tab.click("Notebook")
+      tab.click(role(:tab, "Habits"))
+      tab.click("Start over")
+      just_before()
+      tab.click("Let it go")
+    }
+  }
+}
+
+test "whatever a tab does, it never replaces a save that it hasn't seen" {
+  set_time_limit(2m)
+  newer = `{"evenings":9,"trust":90}`
+  tab = open_game()
+  tab.store(:local, "kelpie", `{"evenings":0,"trust":5}`)
+  carry_out(tab, each(Deed.all), () => tab.store(:local, "kelpie", newer, is_heard: false))
+  wait(250ms)
+  kept = json.try_decode<Bond>(tab.stored(:local, "kelpie") else "")
+  expect kept == Bond { evenings: 9, trust: 90 }
+  expect tab.is_visible("After 9 evenings, it knows your step.")
 }
