@@ -19,11 +19,23 @@ pub live is_afoot = @tonight.phase is :arriving | :working | :bolting | :leaving
 
 fn leave_shore() { @tonight = Evening.awaited(@saved.value) }
 
+// Another tab has saved since this one last looked.
+type Overtaken { newer: Bond }
+
 // Every change is saved as it happens, so a reload neither loses a lesson nor undoes a soaking.
 task save {
   restart on @tonight.bond
 
-  if @tonight.bond != @saved.value { @saved.set(@tonight.bond) }
+  (last_seen, bond) = (copy @saved.value, copy @tonight.bond)
+  if bond == last_seen { return }
+
+  // A tab that was frozen may not have heard of another's save.
+  @saved.change(newest => {
+    if newest != last_seen { fail Overtaken { newer: copy newest } }
+    newest = bond
+  }) catch overtaken {
+    @tonight = Evening.awaited(overtaken.newer)
+  }
 }
 
 pub fn start_over() { @tonight = Evening.awaited(Bond {}) }

@@ -45,9 +45,11 @@ test "a tab that slept through another's play doesn't save over it" {
   tab.click("Go down to the shore")
   wait(250ms)
   expect tab.is_visible("After 9 evenings, it knows your step.")
-  tab.reload()
+  wait(1s)
   tab.click("Go down to the shore")
   expect tab.is_visible("Evening 10") and progress(tab) == ["90", "20", "20", "15"]
+  tab.reload()
+  expect tab.is_visible("After 10 evenings, it knows your step.")
 }
 
 type Deed = begin | teach | frighten | start_over
@@ -93,4 +95,19 @@ test "whatever a tab does, it never replaces a save that it hasn't seen" {
   kept = json.try_decode<Bond>(tab.stored(:local, "kelpie") else "")
   expect kept == Bond { evenings: 9, trust: 90 }
   expect tab.is_visible("After 9 evenings, it knows your step.")
+}
+
+test "saving picks up again once there's room" {
+  tab = open_game()
+  tab.store(:local, "kelpie", `{"trust":5}`)
+  tab.set_storage_full(true)
+  teach_an_approach(tab)
+  tab.set_storage_full(false)
+  tab.press("space")
+  expect becomes_true(15s, () => advice(tab).ends_with("reward it for ignoring you."))
+  tab.press("space")
+  wait(250ms)
+  tab.reload()
+  tab.click("Go down to the shore")
+  expect tab.is_visible("Evening 2") and progress(tab) == ["6", "28", "20", "15"]
 }
