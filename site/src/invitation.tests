@@ -58,3 +58,13 @@ test "a key that was already held down can't answer before the signs are drawn" 
   tab.press("y")
   expect not tab.is_visible("Climb on")
 }
+
+test "a key that's tapped as the offer appears can't answer before the signs are drawn" {
+  set_time_limit(2m)
+  tab = open_game()
+  go_to_shore(tab)
+  while not tab.is_visible("Climb on") { wait(250ms) }
+  tab.press("y")
+  tab.press("n")
+  expect tab.is_visible("Climb on")
+}
