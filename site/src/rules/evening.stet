@@ -59,6 +59,8 @@ pub data Evening {
   alarm: Int = 0,
   elapsed_ms: Int = 0,
   last_offer_ms: Int? = none,
+  // This is how long the latest offer's signs have been showing.
+  offer_shown_ms: Int = 0,
   lessons: List<Lesson> = [],
   last_lesson_ms: Int = 0,
 }
@@ -199,6 +201,11 @@ pub fn Evening.advance(edit self, intent: Intent, ms: Int) -> Lesson? {
     else => true
   }
 
+  // Its signs count as showing from the moment that it's made, and no sooner.
+  claim if @phase is :offering(_) {
+    @offer_shown_ms == (if old @phase is :offering(_) { old @offer_shown_ms + ms } else { 0 })
+  }
+
   claim @phase.verdict() == (old @phase).verdict()
   claim old @phase == :working or (@bond == old @bond and @mood == old @mood)
 
@@ -210,8 +217,9 @@ pub fn Evening.advance(edit self, intent: Intent, ms: Int) -> Lesson? {
       @travel(seconds)
     }
     :sidling(offer) => rides.sidle(edit self, offer, seconds)
+    :offering(_) => @offer_shown_ms += ms
     :riding(verdict, goal) => rides.ride(edit self, verdict, goal, seconds)
-    :waiting | :offering(_) | :judged(_) | :over(..) => {}
+    :waiting | :judged(_) | :over(..) => {}
   }
 
   none

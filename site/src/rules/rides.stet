@@ -63,6 +63,7 @@ pub fn sidle(edit evening: Evening, offer: Offer, seconds: F64) {
   if evening.kelpie.run_to(place, 1.9, seconds) {
     evening.kelpie.settle(evening.player)
     evening.phase = :offering(offer)
+    evening.offer_shown_ms = 0
   }
 }
 
@@ -77,6 +78,9 @@ pub fn answer(edit evening: Evening, is_accepted: Bool) {
   } else {
     identical(evening, old evening)
   }
+
+  // Nobody is soaked, or snubs it, before they've had a second in which to see its signs.
+  claim if old evening.offer_shown_ms < 1000 { identical(evening, old evening) }
 
   // Refusing isn't a release.
   claim evening.bond.habits == old evening.bond.habits
