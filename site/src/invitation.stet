@@ -11,7 +11,7 @@ pub const answers: List<Command<Bool>> = [
 
 var listener = shortcuts.Listener()
 
-// A key that's held down would answer before a single sign had been drawn.
+// A key that was held down before the offer isn't an answer to it.
 pub fn press_key(event: KeyEvent) {
   if @listener.press(event, answers) is some(is_accepted) and not event.repeat {
     game.answer(is_accepted)
@@ -20,13 +20,7 @@ pub fn press_key(event: KeyEvent) {
 
 // This view isn't given the offer, so it can't give anything away.
 pub view Question() {
-  var is_new = true
-
-  // The answers appear where the controls were, so a tap that was meant for those mustn't count.
-  task settle {
-    await sleep(1s)
-    @is_new = false
-  }
+  live is_new = not rides.awaits_answer(game.tonight)
 
   <section class="dock panel story question" aria-label="An offer">
     <h2 role="alert">"It offers you its back"</h2>

@@ -46,12 +46,12 @@ test "climbing onto a trick ends in a soaking" {
   expect tab.screen().contains("It learned nothing tonight.")
 }
 
-test "a key that was already held down can't answer before the signs are drawn" {
+test "a key that was already held down never answers" {
   set_time_limit(2m)
   tab = open_game()
   go_to_shore(tab)
   tab.key_down("y")
-  expect becomes_true(60s, () => tab.is_visible("Climb on"))
+  await_offer(tab)
   tab.key_repeat("y")
   expect tab.is_visible("Climb on")
   tab.key_up("y")
@@ -65,6 +65,10 @@ test "a key that's tapped as the offer appears can't answer before the signs are
   go_to_shore(tab)
   while not tab.is_visible("Climb on") { wait(250ms) }
   tab.press("y")
+  wait(750ms)
   tab.press("n")
-  expect tab.is_visible("Climb on")
+  expect tab.is_disabled("Climb on")
+  wait(250ms)
+  tab.press("y")
+  expect not tab.is_visible("Climb on")
 }

@@ -80,7 +80,7 @@ fn offer_at_end(facing: F64) -> Evening {
 fn await_offer_at_end(tab: BrowserTab, key: Str) {
   tab.resize(320, 320)
   tab.set_frame_rate(4)
-  while not tab.is_visible("Climb on") {
+  while not (tab.is_visible("Climb on") and tab.is_enabled("Climb on")) {
     for start in ["Go down to the shore", "Come back tomorrow"] {
       if not tab.is_visible(start) { continue }
       tab.click(start)

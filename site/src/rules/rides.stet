@@ -7,6 +7,10 @@ import ./vector { Vector, xy }
 // It makes its offer from this many meters off, so that the whole of it can be seen.
 const offering_gap = 2.8
 
+// An offer can't be answered until it has shown for this long. Its signs take a moment to draw, and
+// a press that comes sooner was meant for something else.
+const study_ms = 1000
+
 pub table Outcome | trust_change: i8 | ends_evening: Bool {
   soaked          | -6               | true
   saw_through     | 3                | false
@@ -67,10 +71,14 @@ pub fn sidle(edit evening: Evening, offer: Offer, seconds: F64) {
   }
 }
 
+pub fn awaits_answer(evening: Evening) -> Bool {
+  evening.phase is :offering(_) and evening.offer_shown_ms >= study_ms
+}
+
 // Does nothing unless an offer is waiting for its answer.
 pub fn answer(edit evening: Evening, is_accepted: Bool) {
   // The answer is judged by the offer that was shown, whatever the kelpie feels by now.
-  claim if old evening.phase is :offering(shown) {
+  claim if old evening.phase is :offering(shown) and old evening.offer_shown_ms >= 1000 {
     evening.phase.verdict() == Verdict {
       offer: shown,
       outcome: outcome_of(is_accepted, shown.is_honest, (old evening.bond).is_gentle()),
@@ -87,6 +95,7 @@ pub fn answer(edit evening: Evening, is_accepted: Bool) {
   claim evening.tension == old evening.tension
 
   :offering(offer) = evening.phase else return
+  if not awaits_answer(evening) { return }
   outcome = outcome_of(is_accepted, offer.is_honest, evening.bond.is_gentle())
   verdict = Verdict { offer, outcome }
   evening.bond.remember(verdict)

@@ -10,7 +10,7 @@ const schooled = Habits { approach: 80, stand: 80, accept_brush: 80 }
 fn offered(is_honest: Bool, bond: Bond) -> Evening {
   var rng = random.new(1)
   offer = Offer.decide(bond.trust, :curious, if is_honest { 0 } else { 99 }, edit rng)
-  Evening { ..Evening.begin(bond, 1), phase: :offering(offer) }
+  Evening { ..Evening.begin(bond, 1), phase: :offering(offer), offer_shown_ms: 1000 }
 }
 
 fn wait(edit evening: Evening, seconds: Int) {
