@@ -152,3 +152,11 @@ test "whatever came before, a player who presses and then looks away teaches it 
   doing = evening.kelpie.behavior
   expect evening.step(Intent {})?.behavior == doing
 }
+
+test "striding into it and being stopped by its body isn't easing off" {
+  var evening = at_work(:rear)
+  evening.player.position.x = -6.0
+  evening.run(Intent { direction: xy(1.0, 0.0), pace: :stride }, 2500)
+  expect evening.phase == :working and evening.kelpie.distance_to(evening.player) < 1.81
+  expect evening.lessons == []
+}
