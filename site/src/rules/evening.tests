@@ -160,3 +160,22 @@ test "striding into it and being stopped by its body isn't easing off" {
   expect evening.phase == :working and evening.kelpie.distance_to(evening.player) < 1.81
   expect evening.lessons == []
 }
+
+test "whatever came before, a player who keeps coming at it teaches nothing" (
+  seed: u16,
+  trust: temper.Trust,
+  habits: Habits,
+  moves: Moves,
+  is_looking: Bool,
+) {
+  pace = each(pressure.Pace.all)
+  var evening = after_moves(seed, trust, habits, moves)
+  for moment in 0..400 {
+    direction = evening.kelpie.position - evening.player.position
+    stance = evening.kelpie.sense(evening.player)
+    lesson = evening.step(Intent { direction, pace, is_looking })
+
+    // The change from the last move may be a release, and so may leaving a place that worries it.
+    if moment > 0 and not stance.is_behind and not stance.blocks_loch { expect lesson is none }
+  }
+}
