@@ -35,12 +35,13 @@ fn around(kelpie_at: Vector, from: Vector, to: Vector) -> Vector {
   if (to - kelpie_at).length() >= room { to } else { kelpie_at + (to - kelpie_at).resized(room) }
 }
 
+// Pushing toward it counts even when something's in the way, or bumping into it would be a release.
+// Backing away only counts if the player really gives ground.
 pub fn Player.heading(self, kelpie_at: Vector) -> Heading {
-  closing_speed = @velocity.dot((kelpie_at - @position).resized(1.0))
-  threshold = 0.4 * @intent.pace.meters_a_second
-  if closing_speed > threshold {
+  way = (kelpie_at - @position).resized(1.0)
+  if @intent.direction.resized(1.0).dot(way) > 0.4 {
     :toward
-  } else if closing_speed < -threshold {
+  } else if @velocity.dot(way) < -0.4 * @intent.pace.meters_a_second {
     :away
   } else {
     :neither
