@@ -179,3 +179,13 @@ test "whatever came before, a player who keeps coming at it teaches nothing" (
     if moment > 0 and not stance.is_behind and not stance.blocks_loch { expect lesson is none }
   }
 }
+
+test "at the end of the beach, it doesn't walk into the player to take the brush" {
+  var evening = at_work(:accept_brush, bond: Bond { trust: 60, habits: Habits { stand: 80 } })
+  evening.player.position.x = 8.1
+  evening.kelpie.position.x = 10.0
+  evening.kelpie.bout_left_ms = 3600
+  evening.run(Intent { ..stare, holds_brush: true }, 3500)
+  expect evening.phase == :working and evening.bond.trust == 60
+  expect evening.kelpie.distance_to(evening.player) > 1.79
+}
