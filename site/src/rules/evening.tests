@@ -1,4 +1,6 @@
+import math
 import ./habits { Habits }
+import ./shore
 
 const stare = Intent { is_looking: true }
 const back_away = Intent { is_looking: true, direction: xy(-1.0, 0.0) }
@@ -108,12 +110,16 @@ fn Evening.step(edit self, intent: Intent) -> Lesson? {
   @advance(intent, 50)
 }
 
+fn Move.intent(self) -> Intent {
+  direction = xy(F64(@along), F64(@inland))
+  Intent { direction, pace: @pace, is_looking: @is_looking, holds_brush: @holds_brush }
+}
+
 fn after_moves(seed: u16, trust: temper.Trust, habits: Habits, moves: Moves) -> Evening {
   var evening = Evening.begin(Bond { evenings: 1, trust, habits }, seed)
   evening.run(Intent {}, 5000)
-  for Move { along, inland, pace, is_looking, holds_brush, moments } in moves {
-    intent = Intent { direction: xy(F64(along), F64(inland)), pace, is_looking, holds_brush }
-    for _ in 0..moments { _ = evening.step(intent) }
+  for move in moves {
+    for _ in 0..move.moments { _ = evening.step(move.intent()) }
   }
 
   evening
@@ -188,4 +194,38 @@ test "at the end of the beach, it doesn't walk into the player to take the brush
   evening.run(Intent { ..stare, holds_brush: true }, 3500)
   expect evening.phase == :working and evening.bond.trust == 60
   expect evening.kelpie.distance_to(evening.player) > 1.79
+}
+
+// Calls `check` after each moment of work. They start two meters apart, at `degrees` round the
+// kelpie, which may be at any edge or corner of its range.
+fn at_close_quarters(behavior: Behavior, degrees: u16, moves: Moves, check: fn(Evening)) {
+  var evening = at_work(behavior, bond: Bond { trust: 100, habits: Habits { stand: 80 } })
+  evening.kelpie.position = xy(each(-10.0, 0.0, 10.0), each(0.6, 2.0, 3.7))
+  evening.kelpie.bout_left_ms = 3600
+  offset = xy(2.0, 0.0).turned(F64(degrees) * math.tau / 360.0)
+  evening.player.position = shore.on_beach(evening.kelpie.position + offset)
+  if evening.kelpie.distance_to(evening.player) < 1.8 { return }
+  for move in moves {
+    for _ in 0..move.moments {
+      _ = evening.step(move.intent())
+      if evening.phase == :working { check(evening) }
+    }
+  }
+}
+
+test "while they work, neither walks into the other" (
+  behavior: Behavior,
+  degrees: u16,
+  moves: Moves,
+) {
+  at_close_quarters(behavior, degrees, moves, now => {
+    expect now.kelpie.distance_to(now.player) > 1.799
+  })
+}
+
+test "shying away never takes it toward the player" (degrees: u16, moves: Moves) {
+  at_close_quarters(:shy, degrees, moves, now => {
+    closing_speed = now.kelpie.velocity.dot(now.player.position - now.kelpie.position)
+    expect now.kelpie.behavior != :shy or closing_speed <= 0.0
+  })
 }
