@@ -6,7 +6,7 @@ import ./pressure { Stance }
 import ./shore
 import ./vector { Vector, xy }
 
-// This is how near it comes of its own accord, in meters.
+// This is how near it means to come, in meters.
 const arms_length = 2.0
 
 pub const brush_reach = 2.6
@@ -45,18 +45,13 @@ pub fn Kelpie.face(edit self, point: Vector) {
   if (point.x - @position.x).abs() > 0.05 { @facing = (point.x - @position.x).sign() }
 }
 
-// Moves without turning, and returns whether it has arrived.
-pub fn Kelpie.step_to(edit self, target: Vector, speed: F64, seconds: F64) -> Bool {
+// Turns toward `target` and goes there, and returns whether it has arrived.
+pub fn Kelpie.run_to(edit self, target: Vector, speed: F64, seconds: F64) -> Bool {
+  @face(target)
   way = target - @position
   @velocity = way.resized(min(speed, way.length() / seconds))
   @position += @velocity * seconds
   way.length() <= speed * seconds
-}
-
-// Turns toward `target` and goes there, and returns whether it has arrived.
-pub fn Kelpie.run_to(edit self, target: Vector, speed: F64, seconds: F64) -> Bool {
-  @face(target)
-  @step_to(target, speed, seconds)
 }
 
 // The place `gap` meters to the player's left or right, on the kelpie's own side if there's room.
@@ -66,13 +61,15 @@ pub fn Kelpie.place_beside(self, player: Player, gap: F64) -> Vector {
   shore.in_range(if shore.in_range(near).x == near.x { near } else { player.position - offset })
 }
 
-fn Kelpie.place_behind(self) -> Vector { shore.in_range(@position - xy(@facing * 3.0, 0.0)) }
+fn Kelpie.place_away_from(self, player: Player) -> Vector {
+  shore.in_range(@position + xy(if @position.x < player.position.x { -3.0 } else { 3.0 }, 0.0))
+}
 
 fn Kelpie.can(self, behavior: Behavior, player: Player) -> Bool {
   match behavior {
     :approach => @distance_to(player) > brush_reach
     :accept_brush => player.intent.holds_brush and @distance_to(player) <= brush_reach
-    :shy => (@place_behind() - @position).length() > 0.6
+    :shy => (@place_away_from(player) - @position).length() > 0.6
     :stand | :graze | :rear => true
   }
 }
@@ -119,14 +116,19 @@ pub fn Kelpie.act(
 
   target = match @behavior {
     :approach | :accept_brush => @place_beside(player, arms_length)
-    :shy => @place_behind()
+    :shy => @place_away_from(player)
     :stand | :graze | :rear => @position
   }
 
   // It paces itself to be moving for the whole bout, or an approach would end by looking like a
   // stand.
   speed = min(amble_speed, (target - @position).length() * 1000.0 / F64(@bout_left_ms))
-  _ = @step_to(target, speed, F64(ms) / 1000.0)
+  seconds = F64(ms) / 1000.0
+  way = target - @position
+  step = way.resized(min(speed * seconds, way.length()))
+  next = shore.around(player.position, @position, @position + step, shore.in_range)
+  @velocity = (next - @position) / seconds
+  @position = next
 }
 
 // Halts and turns to the player. It stands for a moment before it tries anything else.

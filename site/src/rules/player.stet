@@ -3,9 +3,6 @@ import ./pressure { Heading, Pace }
 import ./shore
 import ./vector { Vector, xy }
 
-// Nobody can walk nearer than this to the middle of the kelpie.
-const elbow_room = 1.8
-
 // What the controls ask for. Only the direction of `direction` matters, and zero is standing still.
 pub data Intent {
   direction: Vector = Vector {},
@@ -22,17 +19,10 @@ pub data Player {
 
 pub fn Player.walk(edit self, intent: Intent, kelpie_at: Vector, seconds: F64) {
   step = intent.direction.resized(intent.pace.meters_a_second * seconds)
-  next = shore.on_beach(around(kelpie_at, @position, @position + step))
+  next = shore.around(kelpie_at, @position, @position + step, shore.on_beach)
   @velocity = (next - @position) / seconds
   @position = next
   @intent = intent
-}
-
-// Turns aside a step that would go into the kelpie. If it has come too close by itself, the player
-// isn't pushed back, since that would count as backing away.
-fn around(kelpie_at: Vector, from: Vector, to: Vector) -> Vector {
-  room = min(elbow_room, (from - kelpie_at).length())
-  if (to - kelpie_at).length() >= room { to } else { kelpie_at + (to - kelpie_at).resized(room) }
 }
 
 // Pushing toward it counts even when something's in the way, or bumping into it would be a release.
