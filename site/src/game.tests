@@ -111,3 +111,12 @@ test "saving picks up again once there's room" {
   tab.click("Go down to the shore")
   expect tab.is_visible("Evening 2") and progress(tab) == ["6", "28", "20", "15"]
 }
+
+test "the buttons can still be tapped when nothing can be saved" {
+  tab = open_game()
+  tab.resize(390, 700)
+  tab.set_storage_full(true)
+  go_to_shore(tab)
+  tab.tap("Look at it")
+  expect tab.attribute("Look at it", "aria-pressed") == "true"
+}
