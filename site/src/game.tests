@@ -1,6 +1,8 @@
 import json
 import test_tabs { BrowserTab, becomes_true, role, wait }
-import ./helpers { advice, go_to_shore, open_game, press_on_it, progress, teach_an_approach }
+import ./helpers {
+  advice, await_offer, go_to_shore, open_game, press_on_it, progress, teach_an_approach,
+}
 
 with test_tabs
 
@@ -119,4 +121,33 @@ test "the buttons can still be tapped when nothing can be saved" {
   go_to_shore(tab)
   tab.tap("Look at it")
   expect tab.attribute("Look at it", "aria-pressed") == "true"
+}
+
+const unsaved_warning = "Your progress can't be saved on this device."
+
+// The pointer can only reach a button that nothing covers.
+fn expect_warning_clear_of(tab: BrowserTab, buttons: [Str]) {
+  for button in buttons { tab.hover(button) }
+  expect tab.is_visible(unsaved_warning) and not tab.is_visible("Dismiss")
+}
+
+test "a failed save is told of from dusk to nightfall, and never in a button's way" {
+  set_time_limit(2m)
+  tab = open_game()
+  tab.resize(390, 700)
+  tab.store(:local, "kelpie", `{"trust":10}`)
+  expect not tab.is_visible(unsaved_warning)
+  tab.set_storage_full(true)
+  tab.click("Mute")
+  go_to_shore(tab)
+  expect_warning_clear_of(tab, ["Look at it", "Creep", "Walk", "Stride", "Notebook", "Unmute"])
+  await_offer(tab)
+  tab.hover("Not this time")
+  tab.click("Climb on")
+  expect becomes_true(5s, () => tab.is_visible("Drookit!"))
+  tab.click("Carry on")
+  expect_warning_clear_of(tab, ["Come back tomorrow"])
+  tab.set_storage_full(false)
+  tab.click("Come back tomorrow")
+  expect not tab.is_visible(unsaved_warning)
 }
