@@ -21,8 +21,9 @@ strong { color: var(--gold); font-weight: inherit }
 
 #stage { position: fixed; inset: 0; width: 100%; height: 100%; touch-action: none; user-select: none; outline: none }
 
-button { color: var(--cream); background: rgb(255 255 255 / 0.07); border-color: var(--hairline); touch-action: manipulation }
-button:hover { background: rgb(255 255 255 / 0.16) }
+/* Stet's own notices are outside main, and keep their colors. */
+:where(main) button { color: var(--cream); background: rgb(255 255 255 / 0.07); border-color: var(--hairline); touch-action: manipulation }
+:where(main) button:hover { background: rgb(255 255 255 / 0.16) }
 button.primary, button[aria-pressed=true] { color: #241a0c; background: var(--gold); border-color: transparent }
 button[role=tab] { background: none }
 button.danger { color: var(--rust) }

@@ -1,6 +1,7 @@
 // The cards that open and close an evening.
 import ./controls
 import ./game
+import ./hud { SaveWarning }
 import ./rules/habits { Behavior }
 import ./rules/rides { Outcome }
 
@@ -23,6 +24,7 @@ pub view Title() {
         "After {Int(game.tonight.bond.evenings).with_noun("evening", "evenings")}, it knows your step."
       </p>
     }
+    <SaveWarning/>
     <button class="primary" autofocus on.click={begin()}>"Go down to the shore"</button>
   </section>
 }
@@ -58,6 +60,7 @@ pub view Nightfall() {
     if game.tonight.lessons.is_empty() and not game.tonight.bond.is_gentle() {
       <p>"It learned nothing tonight. Press until it feels you, and then ease off."</p>
     }
+    <SaveWarning/>
     <div class="buttons">
       <button class="primary" autofocus on.click={begin()}>"Come back tomorrow"</button>
     </div>

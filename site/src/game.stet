@@ -10,7 +10,10 @@ import ./rules/rides
 const longest_moment_ms = 50
 
 // There's only one kelpie, so if another tab plays with it, this one goes back to the title.
-live saved = storage.slot("kelpie", Bond {}, on.outside_change: leave_shore())
+live saved = storage.slot("kelpie", Bond {}, shows_notice: false, on.outside_change: leave_shore())
+
+// The page says this in its own panels, since Stet's notice would lie over the controls.
+pub live is_unsaved = @saved.has_failed
 
 pub var tonight = Evening.awaited(@saved.value)
 

@@ -4,6 +4,7 @@
 .progress p { color: var(--mist); font-variant-numeric: tabular-nums }
 .progress dl { display: grid; grid-template-columns: 1fr; gap: 0.1rem 1rem; margin: 0.4rem 0 }
 .goal { font-style: italic }
+p.unsaved { color: var(--rust) }
 
 .bar { display: grid; grid-template-columns: 8.6em 1fr; align-items: center; gap: 0 }
 .bar dt { color: var(--cream); font-size: inherit; white-space: nowrap }

@@ -25,6 +25,12 @@ pub view Bar(label: Str, amount: Int, goal: Int? = none) {
   </div>
 }
 
+pub view SaveWarning() {
+  if game.is_unsaved {
+    <p class="unsaved" role="alert">"Your progress can't be saved on this device."</p>
+  }
+}
+
 pub view Progress() {
   live seconds_left = max(0, daylight_ms - game.tonight.elapsed_ms).ceil_div(1000)
 
@@ -44,6 +50,7 @@ pub view Progress() {
       }
     </dl>
     <p class="goal">{narration.goal(game.tonight.bond)}</p>
+    <SaveWarning/>
   </section>
 }
 

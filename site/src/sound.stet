@@ -6,7 +6,8 @@ import ./game
 import ./rules/evening { Phase }
 import ./rules/rides { Outcome }
 
-live is_on = storage.slot("sound", true)
+// If this can't be saved it still lasts the visit, which isn't worth a notice over the controls.
+live is_on = storage.slot("sound", true, shows_notice: false)
 
 // A browser allows sound only after a click or a key press, so this is made for the first note.
 var audio: AudioContext? = none
