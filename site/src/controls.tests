@@ -72,3 +72,11 @@ test "leaving the window lets go of a held key" {
   wait(1s)
   expect meters(tab) == 7
 }
+
+test "one thumb can tap Look while the other is walking" {
+  tab = on_shore()
+  tab.finger_down(css("#stage"), 600.0, 400.0)
+  tab.finger_down("Look at it", 10.0, 10.0, finger: 2)
+  tab.finger_up(finger: 2)
+  expect is_pressed(tab, "Look at it")
+}
