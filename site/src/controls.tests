@@ -80,3 +80,39 @@ test "one thumb can tap Look while the other is walking" {
   tab.finger_up(finger: 2)
   expect is_pressed(tab, "Look at it")
 }
+
+type Walker = nobody | finger | mouse
+
+test "a tap on any control counts once, whatever is doing the walking" {
+  set_time_limit(2m)
+  tab = open_game()
+  tab.store(:local, "kelpie", `{"habits":{"stand":80}}`)
+  tab.click("Go down to the shore")
+  match each(Walker.all) {
+    :nobody => {}
+    :finger => tab.finger_down(css("#stage"), 100.0, 400.0)
+    :mouse => {
+      tab.point_at(css("#stage"), 100.0, 400.0)
+      tab.pointer_down()
+    }
+  }
+
+  for button in ["Look at it", "Creep", "Stride", "Walk", "Brush"] {
+    wait(500ms)
+    expect not is_pressed(tab, button)
+    tab.finger_down(button, 10.0, 10.0, finger: 2)
+    tab.finger_up(finger: 2)
+    expect is_pressed(tab, button)
+  }
+}
+
+test "of two fingers on the beach, whichever stays down goes on walking" {
+  (lifted, distance) = each((1, 10), (2, 4))
+  tab = on_shore()
+  tab.press("3")
+  tab.finger_down(css("#stage"), 600.0, 400.0)
+  tab.finger_down(css("#stage"), 5.0, 400.0, finger: 2)
+  tab.finger_up(finger: lifted)
+  wait(1s)
+  expect meters(tab) == distance
+}
