@@ -15,8 +15,10 @@ var is_looking = false
 var holds_brush = false
 var held_keys = Set<Text>()
 
-// The pointer that's held down on the canvas, and the pixel that it's over.
-var pointer: (Int, Vector)? = none
+data Pointer { id: Int, is_finger: Bool, pixel: Vector }
+
+// These are held down on the canvas, and the latest one steers.
+var pointers = List<Pointer>()
 var listener = shortcuts.Listener()
 
 pub const beach_commands: List<Command<Order>> = [
@@ -39,7 +41,10 @@ table direction_of(code: Str) -> Vector? {
 pub fn intent(view: Camera) -> Intent {
   var direction = Vector {}
   for code in @held_keys { direction += direction_of(code) else continue }
-  if @pointer is some((_, pixel)) { direction = toward(shore.on_beach(view.place_at(pixel))) }
+  if @pointers.last() is some(pointer) {
+    direction = toward(shore.on_beach(view.place_at(pointer.pixel)))
+  }
+
   Intent { direction, pace: @pace, is_looking: @is_looking, holds_brush: @holds_brush }
 }
 
@@ -61,22 +66,24 @@ pub fn press_key(event: KeyEvent) {
 pub fn release_key(event: KeyEvent) { @held_keys.swap_remove(event.code) }
 
 pub fn press_pointer(event: PointerEvent) {
-  if event.button == 0 { @pointer = (event.id, xy(event.x, event.y)) }
+  if event.button != 0 { return }
+
+  // If the mouse was let go over a menu, that was never reported.
+  release_pointer(event)
+  @pointers.push(Pointer { id: event.id, is_finger: event.touch, pixel: xy(event.x, event.y) })
 }
 
 pub fn move_pointer(event: PointerEvent) {
-  if is_walking_pointer(event) { @pointer = (event.id, xy(event.x, event.y)) }
+  for edit pointer in @pointers {
+    if pointer.id == event.id { pointer.pixel = xy(event.x, event.y) }
+  }
 }
 
-pub fn release_pointer(event: PointerEvent) {
-  if is_walking_pointer(event) { @pointer = none }
-}
-
-fn is_walking_pointer(event: PointerEvent) -> Bool { @pointer is some((id, _)) and id == event.id }
+pub fn release_pointer(event: PointerEvent) { @pointers.retain(pointer => pointer.id != event.id) }
 
 pub fn let_go() {
   @held_keys = Set<Text>()
-  @pointer = none
+  @pointers.clear()
 }
 
 // A key that's let go in another window is never reported.
@@ -101,28 +108,36 @@ fn obey(order: Order) {
   }
 }
 
+// A browser makes no click of a tap while another finger is down, so then the touch itself counts.
+view OrderButton(order: Order, label: Str, is_on: Bool, children: view()) {
+  <button
+    aria-label={label}
+    aria-pressed={is_on}
+    on.click={obey(order)}
+    on.pointerdown={if event.touch and @pointers.any(pointer => pointer.is_finger) { obey(order) }}
+  >
+    children()
+  </button>
+}
+
 pub view Buttons() {
   <div class="buttons">
-    <button aria-label="Look at it" aria-pressed={@is_looking} on.click={obey(:switch_gaze)}>
+    <OrderButton order={:switch_gaze} label="Look at it" is_on={@is_looking}>
       <Icon name={if @is_looking { icons.eye } else { icons.eye_closed }}/>
       "Look" <kbd>"Space"</kbd>
-    </button>
+    </OrderButton>
     <div class="paces" role="group" aria-label="Pace">
       for choice in Pace.all {
-        <button
-          aria-label={choice.title}
-          aria-pressed={@pace == choice}
-          on.click={obey(:set_pace(choice))}
-        >
+        <OrderButton order={:set_pace(choice)} label={choice.title} is_on={@pace == choice}>
           {choice.title} <kbd>"{Int(choice) + 1}"</kbd>
-        </button>
+        </OrderButton>
       }
     </div>
     if game.tonight.bond.allows_brush() {
-      <button aria-label="Brush" aria-pressed={@holds_brush} on.click={obey(:switch_brush)}>
+      <OrderButton order={:switch_brush} label="Brush" is_on={@holds_brush}>
         <Icon name={icons.paintbrush}/>
         <span class="wide-only">"Brush"</span> <kbd>"B"</kbd>
-      </button>
+      </OrderButton>
     }
   </div>
 }
