@@ -1,5 +1,5 @@
 // These read the canvas back, since the player goes by what's drawn.
-import test_tabs { BrowserTab, TestColor, becomes_true, css, wait }
+import test_tabs { BoundingBox, BrowserTab, TestColor, becomes_true, css, wait }
 import ./helpers {
   advice, await_offer, go_to_shore, is_warning, open_game, press_on_it, signs_shown,
 }
@@ -33,6 +33,33 @@ test "the tag lights up green for a lesson and red for a vice, once the pressure
   expect tag_colors(tab) == [green]
   expect becomes_true(10s, () => advice(tab).starts_with("Hold steady."))
   expect tag_colors(tab) == [red]
+}
+
+// Holds the pressure on a kelpie that won't bolt or shy, and that has earned the brush's button.
+fn light_the_tag(tab: BrowserTab) {
+  tab.store(:local, "kelpie", `{"trust":70,"habits":{"stand":80,"shy":0}}`)
+  go_to_shore(tab)
+  press_on_it(tab)
+  expect becomes_true(10s, () => advice(tab).starts_with("Now!"))
+}
+
+// Whether the tag's color is anywhere in a box of the canvas.
+fn is_tag_in(tab: BrowserTab, box: BoundingBox) -> Bool {
+  for down in 1..box.height.to_int_clamped() by 11 {
+    for across in 1..box.width.to_int_clamped() by 50 {
+      color = tab.color_at(css("#stage"), box.x + F64(across), box.y + F64(down))
+      if color == green or color == red { return true }
+    }
+  }
+
+  false
+}
+
+test "on a small phone, the controls don't hide the tag" {
+  tab = open_game()
+  tab.resize(320, 480)
+  light_the_tag(tab)
+  expect not is_tag_in(tab, tab.bounding_box(css(".dock")))
 }
 
 // This looks at every frame, since `becomes_true` can miss something so quick.
