@@ -62,6 +62,20 @@ test "on a small phone, the controls don't hide the tag" {
   expect not is_tag_in(tab, tab.bounding_box(css(".dock")))
 }
 
+test "in a window of any shape, the lit tag is between the panels and behind neither" {
+  set_time_limit(2m)
+  tab = open_game()
+  light_the_tag(tab)
+  for (width, height) in [(320, 320), (320, 568), (280, 653), (390, 700), (568, 260), (640, 320)] {
+    tab.resize(width, height)
+    wait(250ms)
+    (above, below) = (tab.bounding_box(css(".progress")), tab.bounding_box(css(".dock")))
+    top = above.y + above.height
+    expect is_tag_in(tab, BoundingBox { x: 0.0, y: top, width: F64(width), height: below.y - top })
+    expect not is_tag_in(tab, above) and not is_tag_in(tab, below)
+  }
+}
+
 // This looks at every frame, since `becomes_true` can miss something so quick.
 fn comes_and_goes(is_there: fn() -> Bool) -> Bool {
   var sightings = 0
