@@ -2,6 +2,7 @@
 import browser
 import page
 import ./art/camera { Overlay }
+import ./art/cues { Clearing }
 import ./art/scene { Scene }
 import ./controls
 import ./game
@@ -21,6 +22,13 @@ fn overlay() -> Overlay? {
   panel = try page.rect(".question")
   tools = try page.rect(".tools")
   Overlay { panel_top: panel.y, tools_corner: xy(tools.x, tools.y + tools.height) }
+}
+
+fn clearing() -> Clearing {
+  Clearing {
+    top: page.rect(".progress").map(panel => panel.y + panel.height) else 0.0,
+    bottom: page.rect(".dock")?.y else window_size().y,
+  }
 }
 
 // Gives the canvas a pixel for each of the screen's, up to a point, and returns how many that is
@@ -49,7 +57,7 @@ fn animate(canvas: HTMLCanvasElement) {
     @picture.follow(game.tonight, window_size(), overlay(), F64(ms) / 1000.0)
     density = fit(canvas, window_size())
     pen.set_transform(density, 0, 0, density, 0, 0)
-    @picture.draw(pen, game.tonight)
+    @picture.draw(pen, game.tonight, clearing())
   }
 }
 

@@ -13,15 +13,22 @@ const bad = "#ff9582"
 const cream = "#f4eddc"
 const night = "#0d1428"
 
-pub fn draw(pen: Pen, view: Camera, evening: Evening) {
+// The rows of pixels between the panel of progress and the controls.
+pub data Clearing { top: F64, bottom: F64 }
+
+// The tag's middle is this far from whatever it keeps clear of.
+const tag_margin = 18.0
+
+pub fn draw(pen: Pen, view: Camera, evening: Evening, clearing: Clearing) {
   if evening.phase != :working { return }
   above = pixel_above(view, evening.kelpie.position, 250.0)
   below = pixel_above(view, evening.kelpie.position, -12.0)
   x = above.x.clamp(115.0, view.window.x - 115.0)
+  y = (below.y + tag_margin).clamp(clearing.top + tag_margin, clearing.bottom - tag_margin)
   pen.text_align = :center
   pen.text_baseline = :middle
   if evening.player.intent.is_looking { gaze(pen, view, evening) }
-  tag(pen, xy(x, below.y + 18.0), evening)
+  tag(pen, xy(x, y), evening)
   lesson(pen, xy(x, above.y), evening)
 }
 

@@ -6,7 +6,7 @@ import ./backdrop
 import ./beach
 import ./camera { Camera, Overlay }
 import ./creature { Creature }
-import ./cues
+import ./cues { Clearing }
 import ./figure { Figure }
 import ./paint { Pen }
 
@@ -35,7 +35,7 @@ pub fn Scene.follow(edit self, evening: Evening, window: Vector, overlay: Overla
   @camera.drift_toward(Camera.framing(evening, window, overlay: overlay), seconds)
 }
 
-pub fn Scene.draw(self, pen: Pen, evening: Evening) {
+pub fn Scene.draw(self, pen: Pen, evening: Evening, clearing: Clearing) {
   pen.save()
   pen.line_cap = :round
   pen.line_join = :round
@@ -44,7 +44,7 @@ pub fn Scene.draw(self, pen: Pen, evening: Evening) {
   @on_beach(pen, () => beach.draw(pen, @camera, @darkness, @time))
   @draw_layers(pen, evening)
   pen.restore()
-  cues.draw(pen, @camera, evening)
+  cues.draw(pen, @camera, evening, clearing)
 }
 
 type Layer = reeds | kelpie | player
