@@ -97,7 +97,7 @@ pub fn Evening.begin(take bond: Bond, seed: Int) -> Evening {
   claim result.bond.trust == old bond.trust
 
   // It comes ashore with no offer in mind, and no hold to be released from.
-  claim result.phase == :arriving and result.tension.held_ms == 0 and result.lessons.is_empty()
+  claim result.phase == :arriving and result.tension == Tension {} and result.lessons.is_empty()
 
   var rng = random.new(seed)
   mood = if bond.evenings == 0 { Mood.impish } else { Mood.all[rng.below(Mood.all.size)] }
@@ -163,11 +163,12 @@ pub fn Evening.advance(edit self, intent: Intent, ms: Int) -> Lesson? {
     == (old @phase == :working and old @tension.held_ms >= 1500 and has_eased_off)
 
   // The hold builds for as long as the kelpie feels pressure that isn't eased, and at no other
-  // time.
+  // time. Only the player's own moves during that hold count toward a fall.
   claim if old @phase == :working and @phase == :working and felt >= 30 and not has_eased_off {
     @tension.held_ms == min(old @tension.held_ms + ms, 1500)
+      and @tension.slack == max(0, old @tension.slack + (old self).pressure_now() - felt)
   } else if old @phase == :working {
-    @tension.held_ms == 0
+    @tension.held_ms == 0 and @tension.slack == 0
   } else {
     @tension == old @tension
   }
