@@ -30,6 +30,18 @@ test "a damaged save gives a wild kelpie" {
   tab.reload()
   tab.click("Go down to the shore")
   expect progress(tab) == ["0", "20", "20", "15"]
+  tab.reload()
+  expect tab.is_visible("After 1 evening, it knows your step.")
+}
+
+test "two open tabs take turns with one kelpie" {
+  set_time_limit(2m)
+  (first, second) = (open_game(), open_game())
+  teach_an_approach(first)
+  second.click("Go down to the shore")
+  wait(250ms)
+  expect second.is_visible("Evening 2") and progress(second) == ["1", "28", "20", "15"]
+  expect first.is_visible("After 2 evenings, it knows your step.")
 }
 
 test "the game goes on when nothing can be saved" {
