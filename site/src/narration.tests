@@ -1,5 +1,8 @@
 import ./rules/habits { Behavior, Habits }
+import ./rules/kelpie { Kelpie }
+import ./rules/player { Intent, Player }
 import ./rules/pressure { Tension }
+import ./rules/vector { Vector, xy }
 
 fn advice_at(behavior: Behavior, tension: Tension) -> Text {
   var evening = Evening { ..Evening.begin(Bond {}, 1), phase: :working, tension }
@@ -24,4 +27,31 @@ test "the goal is whatever is still missing" {
   expect goal(Bond { habits: Habits { ..schooled, approach: 79 } }).contains("come to you")
   expect goal(Bond { habits: schooled, trust: 74 }).contains("trusts you")
   expect goal(Bond { habits: schooled, trust: 75 }).contains("will cross")
+}
+
+// The kelpie stands where it is, and the player has kept still for long enough to make a hold.
+fn after_a_hold(player_at: Vector, kelpie_at: Vector, intent: Intent) -> Evening {
+  var evening = Evening {
+    ..Evening.begin(Bond { trust: 60, habits: Habits { stand: 85 } }, 1),
+    phase: :working,
+    player: Player { position: player_at },
+    kelpie: Kelpie { position: kelpie_at, bout_left_ms: 60_000 },
+  }
+
+  evening.kelpie.face(player_at)
+  for _ in 0..30 { _ = evening.advance(intent, 50) }
+  evening
+}
+
+test "it doesn't say to keep the pressure on until the player stops backing away" {
+  coax = Intent { pace: :creep, is_looking: true, holds_brush: true }
+  var evening = after_a_hold(xy(0.0, 2.0), xy(2.0, 2.0), coax)
+  for _ in 0..60 {
+    _ = evening.advance(Intent { ..coax, direction: xy(-1.0, 0.0) }, 50)
+    expect not advice(evening).contains("Keep the pressure on")
+  }
+
+  expect advice(evening) == "The ring won't fill until you stop giving ground."
+  _ = evening.advance(coax, 50)
+  expect advice(evening) == "It feels you. Keep the pressure on for a moment."
 }

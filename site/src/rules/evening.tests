@@ -229,3 +229,35 @@ test "shying away never takes it toward the player" (degrees: u16, moves: Moves)
     expect now.kelpie.behavior != :shy or closing_speed <= 0.0
   })
 }
+
+const coax = Intent { pace: :creep, is_looking: true, holds_brush: true }
+const creep_away = Intent { ..coax, direction: xy(-1.0, 0.0) }
+
+// The player stands 2.2 meters off with the brush out, until the tag lights up green.
+fn coaxed(seed: Int) -> Evening {
+  var evening = Evening.begin(Bond { trust: 60, habits: Habits { stand: 85 } }, seed)
+  evening.player.position = xy(-2.2, 2.0)
+  evening.kelpie.position = xy(0.0, 2.0)
+  evening.resume_work()
+  while not (evening.tension.is_ready() and evening.kelpie.behavior.is_lesson) {
+    _ = evening.step(coax)
+  }
+
+  evening
+}
+
+test "creeping away for five seconds teaches once, for what it was doing at the start" {
+  var evening = coaxed(each(0..40))
+  doing = copy evening.kelpie.behavior
+  evening.run(creep_away, 5000)
+  expect evening.lessons == [Lesson { behavior: doing, gain: 8 }]
+}
+
+test "the next hold is counted from when the player stops giving ground" {
+  (still_ms, lessons) = each((1400, 1), (1480, 1), (1500, 2), (1600, 2))
+  var evening = coaxed(each(0..10))
+  evening.run(creep_away, 1000)
+  evening.run(coax, still_ms)
+  evening.run(Intent { ..coax, is_looking: false }, 20)
+  expect evening.lessons.size == lessons
+}
