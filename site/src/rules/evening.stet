@@ -5,7 +5,7 @@ import ./habits { Behavior, full_strength }
 import ./kelpie { Kelpie, Nerves }
 import ./offer { Offer }
 import ./player { Intent, Player }
-import ./pressure { Pressure, Tension, eases_off, noticed_pressure }
+import ./pressure { Pressure, Stance, Tension, eases_off, noticed_pressure }
 import ./rides { Verdict }
 import ./temper { Mood }
 import ./vector { Vector, xy }
@@ -125,12 +125,12 @@ pub fn Evening.taught(self, behavior: Behavior) -> Int {
 // The pressure that the player puts on the kelpie now.
 pub spec fn Evening.pressure_now(self) -> Pressure { @kelpie.sense(@player).pressure() }
 
-// The pressure once the player has followed `intent` for a moment, if the kelpie stays where it is.
-pub spec fn Evening.pressure_after(self, intent: Intent, ms: Int) -> Pressure {
+// The player's stance once they've followed `intent` for a moment, if the kelpie stays where it is.
+pub spec fn Evening.stance_after(self, intent: Intent, ms: Int) -> Stance {
   var player = @player
   holds_brush = intent.holds_brush and @bond.allows_brush()
   player.walk(Intent { ..intent, holds_brush }, @kelpie.position, F64(ms) / 1000.0)
-  @kelpie.sense(player).pressure()
+  @kelpie.sense(player)
 }
 
 // Lets a moment pass, and returns what was learned if the player released the pressure in it.
@@ -138,7 +138,8 @@ pub fn Evening.advance(edit self, intent: Intent, ms: Int) -> Lesson? {
   require ms > 0
   spec before = old @bond.habits
   spec doing = old @kelpie.behavior
-  spec felt = (old self).pressure_after(intent, ms)
+  spec stance = (old self).stance_after(intent, ms)
+  spec felt = stance.pressure()
   spec has_eased_off = eases_off(old @tension, (old self).pressure_now(), felt)
 
   // Releasing pressure strengthens only the behavior happening at that moment.
@@ -171,6 +172,12 @@ pub fn Evening.advance(edit self, intent: Intent, ms: Int) -> Lesson? {
     @tension.held_ms == 0 and @tension.slack == 0
   } else {
     @tension == old @tension
+  }
+
+  // One unbroken retreat teaches at most one lesson. Each lesson needs a hold, and backing away
+  // neither makes one nor keeps the one that has just taught.
+  claim if stance.heading == :away and @tension.is_ready() {
+    (old @tension).is_ready() and result is none
   }
 
   // The player gets time to teach, since only a fright, the dark or an offer stops the work.

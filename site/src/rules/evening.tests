@@ -261,3 +261,19 @@ test "the next hold is counted from when the player stops giving ground" {
   evening.run(Intent { ..coax, is_looking: false }, 20)
   expect evening.lessons.size == lessons
 }
+
+// This goes by the ground that the player covers, and not by what the kelpie makes of it.
+test "whatever the gaze, the pace and the brush do, one unbroken retreat teaches at most once" (
+  seed: u16,
+  manners: Moves,
+) {
+  var evening = coaxed(seed)
+  for move in manners {
+    for _ in 0..move.moments {
+      from = copy evening.player.position
+      _ = evening.step(Intent { ..move.intent(), direction: from - evening.kelpie.position })
+      if (evening.player.position - from).length() < 0.049 * move.pace.meters_a_second { return }
+      expect evening.lessons.size <= 1
+    }
+  }
+}
