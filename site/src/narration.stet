@@ -57,7 +57,14 @@ fn working_advice(evening: Evening) -> Text {
     return "{verdict} You eased off while it was {lesson.behavior.doing}."
   }
 
-  if evening.nerves() == :pressed { return "It feels you. Keep the pressure on for a moment." }
+  if evening.nerves() == :pressed {
+    if evening.player.heading(evening.kelpie.position) == :away {
+      return "The ring won't fill until you stop giving ground."
+    }
+
+    return "It feels you. Keep the pressure on for a moment."
+  }
+
   if is_looking {
     "Walk closer, until it feels you."
   } else {

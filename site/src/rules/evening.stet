@@ -164,8 +164,11 @@ pub fn Evening.advance(edit self, intent: Intent, ms: Int) -> Lesson? {
     == (old @phase == :working and old @tension.held_ms >= 1500 and has_eased_off)
 
   // The hold builds for as long as the kelpie feels pressure that isn't eased, and at no other
-  // time. Only the player's own moves during that hold count toward a fall.
-  claim if old @phase == :working and @phase == :working and felt >= 30 and not has_eased_off {
+  // time. Backing away starts it again, unless it's already whole. Only the player's own moves
+  // during that hold count toward a fall.
+  spec is_holding =
+    felt >= 30 and not has_eased_off and (stance.heading != :away or old @tension.held_ms >= 1500)
+  claim if old @phase == :working and @phase == :working and is_holding {
     @tension.held_ms == min(old @tension.held_ms + ms, 1500)
       and @tension.slack == max(0, old @tension.slack + (old self).pressure_now() - felt)
   } else if old @phase == :working {
@@ -273,8 +276,9 @@ pub fn Evening.break_off(edit self, phase: Phase) {
 fn Evening.work(edit self, intent: Intent, ms: Int) -> Lesson? {
   before = @kelpie.sense(@player).pressure()
   @walk(intent, F64(ms) / 1000.0)
-  after = @kelpie.sense(@player).pressure()
-  lesson = if @tension.feel(before, after, ms) { some(@learn()) } else { none }
+  stance = @kelpie.sense(@player)
+  after = stance.pressure()
+  lesson = if @tension.feel(before, after, stance.heading, ms) { some(@learn()) } else { none }
 
   is_between_bouts = @kelpie.bout_left_ms <= ms
   @kelpie.act(@bond.habits, @nerves(), @player, ms, edit @rng)
