@@ -55,3 +55,25 @@ test "it doesn't say to keep the pressure on until the player stops backing away
   _ = evening.advance(coax, 50)
   expect advice(evening) == "It feels you. Keep the pressure on for a moment."
 }
+
+test "at the end of the beach with the gaze off, it says to go round, and pushing teaches nothing" {
+  var evening = after_a_hold(xy(-11.0, 2.0), xy(-9.0, 2.0), Intent {})
+  expect advice(evening) == "You're out of room. Go round the kelpie, into the open."
+  for _ in 0..40 {
+    expect evening.advance(Intent { direction: xy(-1.0, 0.0) }, 50) is none
+  }
+}
+
+test "at the end of the beach with the gaze on, it says to look away, and that teaches" {
+  var evening = after_a_hold(xy(-11.0, 2.0), xy(-9.0, 2.0), Intent { is_looking: true })
+  expect advice(evening) == "Now! You're out of room, so look away while it's standing still."
+  _ = evening.advance(Intent {}, 20)
+  expect evening.bond.habits == Habits { stand: 93 }
+}
+
+test "three meters from the end, it says to back away, and that teaches" {
+  var evening = after_a_hold(xy(-8.0, 2.0), xy(-6.0, 2.0), Intent {})
+  expect advice(evening) == "Now! Back away while it's standing still."
+  _ = evening.advance(Intent { direction: xy(-1.0, 0.0) }, 20)
+  expect evening.bond.habits == Habits { stand: 93 }
+}
