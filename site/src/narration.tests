@@ -1,7 +1,9 @@
+import math
 import ./rules/habits { Behavior, Habits }
 import ./rules/kelpie { Kelpie }
 import ./rules/player { Intent, Player }
-import ./rules/pressure { Tension }
+import ./rules/pressure { Pace, Tension }
+import ./rules/shore
 import ./rules/vector { Vector, xy }
 
 fn advice_at(behavior: Behavior, tension: Tension) -> Text {
@@ -76,4 +78,54 @@ test "three meters from the end, it says to back away, and that teaches" {
   expect advice(evening) == "Now! Back away while it's standing still."
   _ = evening.advance(Intent { direction: xy(-1.0, 0.0) }, 20)
   expect evening.bond.habits == Habits { stand: 93 }
+}
+
+// The player is at an edge, in a corner, a step or less from one, or in the open, and the kelpie is
+// two meters off in any direction that it can be. The tag is lit green.
+fn in_every_spot(intent: Intent, check: fn(Evening)) {
+  for x in [-11.0, -10.98, -10.9, 0.0, 10.9, 10.98, 11.0] {
+    for y in [0.3, 0.32, 0.4, 2.0, 3.9, 3.98, 4.0] {
+      for degrees in 0..360 by 10 {
+        kelpie_at = xy(x, y) + xy(2.0, 0.0).turned(F64(degrees) * math.tau / 360.0)
+        if shore.in_range(kelpie_at) != kelpie_at { continue }
+        evening = after_a_hold(xy(x, y), kelpie_at, intent)
+        expect evening.tension.is_ready() and evening.kelpie.behavior == :stand
+        check(evening)
+      }
+    }
+  }
+}
+
+fn teaches(take evening: Evening, intent: Intent, ms: Int) -> Bool {
+  evening.advance(intent, ms) is not none
+}
+
+// A frame may be of any length, and is played in moments of up to 50 milliseconds.
+fn backing_away_teaches(evening: Evening) -> Bool {
+  direction = evening.player.position - evening.kelpie.position
+  [1, 8, 17, 50].all(ms => teaches(evening, Intent { ..evening.player.intent, direction }, ms))
+}
+
+test "anywhere on the beach, it says to back away just where that teaches, and else what will" {
+  (pace, is_looking) = (each(Pace.all), each(false, true))
+  in_every_spot(Intent { pace, is_looking }, evening => {
+    words = advice(evening).lower_ascii()
+    has_room = backing_away_teaches(evening)
+    expect words.contains("back away") == has_room
+    expect words.contains("out of room") == not has_room
+    expect words.contains("go round") == (not has_room and not is_looking)
+    expect words.contains("look away") == is_looking
+    expect teaches(evening, Intent { pace }, 20) == is_looking
+  })
+}
+
+test "a cornered player who's frightening it is told a way out that's open to them" {
+  (is_looking, way_out) = each((true, "look away"), (false, "go round the kelpie"))
+  in_every_spot(Intent { is_looking }, evening => {
+    frightened = Evening { ..evening, tension: Tension { pressure: 90, held_ms: 1500 } }
+    words = advice(frightened).lower_ascii()
+    expect words.starts_with("you're frightening it")
+    expect (words.contains("out of room") and words.contains(way_out))
+      == not backing_away_teaches(evening)
+  })
 }
