@@ -3,11 +3,8 @@ import storage
 import ./rules/bond { Bond }
 import ./rules/evening { Evening }
 import ./rules/habits { Behavior }
-import ./rules/player { Intent }
+import ./rules/player { Intent, longest_moment_ms }
 import ./rules/rides
-
-// A slow frame is played as several moments, none longer than this.
-const longest_moment_ms = 50
 
 // There's only one kelpie, so if another tab plays with it, this one goes back to the title.
 live saved = storage.slot("kelpie", Bond {}, shows_notice: false, on.outside_change: leave_shore())

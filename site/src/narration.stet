@@ -43,13 +43,17 @@ pub fn advice(evening: Evening) -> Text {
 fn working_advice(evening: Evening) -> Text {
   behavior = evening.kelpie.behavior
   is_looking = evening.player.intent.is_looking
-  if evening.nerves() == :afraid { return "You're frightening it. Ease off before it bolts." }
+  has_room = evening.player.can_back_away(evening.kelpie.position)
+  if evening.nerves() == :afraid {
+    return "You're frightening it. {way_to_calm(has_room, is_looking)}"
+  }
+
   if evening.tension.is_ready() {
     if not behavior.is_lesson {
       return "Hold steady. Easing off now would reward it for {behavior.doing}."
     }
 
-    return "Now! Back away{if is_looking { " or look away" } else { "" }} while it's {behavior.doing}."
+    return way_to_release(has_room, is_looking, behavior.doing)
   }
 
   if fresh_lesson(evening) is some((lesson, _)) {
@@ -69,6 +73,21 @@ fn working_advice(evening: Evening) -> Text {
     "Walk closer, until it feels you."
   } else {
     "Look at it, to put on some pressure."
+  }
+}
+
+table way_to_calm(has_room: Bool, is_looking: Bool) -> Str {
+  true  | _     => "Ease off before it bolts."
+  false | true  => "You're out of room, so look away."
+  false | false => "You're out of room, so go round the kelpie, into the open."
+}
+
+fn way_to_release(has_room: Bool, is_looking: Bool, doing: Str) -> Text {
+  match (has_room, is_looking) {
+    (true, true) => "Now! Back away or look away while it's {doing}."
+    (true, false) => "Now! Back away while it's {doing}."
+    (false, true) => "Now! You're out of room, so look away while it's {doing}."
+    (false, false) => "You're out of room. Go round the kelpie, into the open."
   }
 }
 

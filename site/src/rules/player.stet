@@ -3,6 +3,9 @@ import ./pressure { Heading, Pace }
 import ./shore
 import ./vector { Vector, xy }
 
+// A slow frame is played as several moments, none longer than this.
+pub const longest_moment_ms = 50
+
 // What the controls ask for. Only the direction of `direction` matters, and zero is standing still.
 pub data Intent {
   direction: Vector = Vector {},
@@ -36,6 +39,19 @@ pub fn Player.heading(self, kelpie_at: Vector) -> Heading {
   } else {
     :neither
   }
+}
+
+// Whether a step straight away from the kelpie would count as backing away. Near an edge that
+// depends on how long the next moment is, so it has to count in any.
+pub fn Player.can_back_away(self, kelpie_at: Vector) -> Bool {
+  retreat = Intent { ..@intent, direction: @position - kelpie_at }
+  for ms in 1..=longest_moment_ms {
+    var stepped = self
+    stepped.walk(retreat, kelpie_at, F64(ms) / 1000.0)
+    if stepped.heading(kelpie_at) != :away { return false }
+  }
+
+  true
 }
 
 // Stops, puts the brush away and looks up.
