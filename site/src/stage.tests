@@ -1,7 +1,7 @@
 // These read the canvas back, since the player goes by what's drawn.
 import test_tabs { BoundingBox, BrowserTab, TestColor, becomes_true, css, wait }
 import ./helpers {
-  advice, await_offer, go_to_shore, is_warning, open_game, press_on_it, signs_shown,
+  advice, await_offer, go_to_shore, is_warning, open_game, press_on_it, progress, signs_shown,
 }
 import ./onlooker { Onlooker, is_coat, is_weed }
 import ./rules/bond { Bond }
@@ -74,6 +74,48 @@ test "in a window of any shape, the lit tag is between the panels and behind nei
     expect is_tag_in(tab, BoundingBox { x: 0.0, y: top, width: F64(width), height: below.y - top })
     expect not is_tag_in(tab, above) and not is_tag_in(tab, below)
   }
+}
+
+fn is_bonnet(color: TestColor) -> Bool { color == TestColor { r: 39, g: 57, b: 107, a: 255 } }
+
+// Its coat is palest at the head, and paler there than anything in the scenery.
+fn is_pale(color: TestColor) -> Bool { color.r > 215 and color.g > 232 and color.b > 230 }
+
+// Whether the canvas has such a color in the rows from `top` to `bottom`, left of `right`.
+fn is_drawn(
+  tab: BrowserTab,
+  top: F64,
+  bottom: F64,
+  right: F64,
+  is_it: fn(TestColor) -> Bool,
+) -> Bool {
+  for y in reverse top.to_int_clamped()..bottom.to_int_clamped() by 3 {
+    for x in 0..right.to_int_clamped() by 7 {
+      if is_it(color_at(tab, x, y)) { return true }
+    }
+  }
+
+  false
+}
+
+fn expect_heads_below_panel(tab: BrowserTab) {
+  panel = tab.bounding_box(css(".progress"))
+  (right, bottom) = (panel.x + panel.width, panel.y + panel.height)
+  expect not is_drawn(tab, 0.0, bottom, right, color => is_bonnet(color) or is_pale(color))
+}
+
+test "in a short window, the progress panel hides neither head, and gives the trust and the light" {
+  set_time_limit(2m)
+  width = each(640, 320)
+  tab = open_game()
+  tab.resize(width, 320)
+  go_to_shore(tab)
+  tab.key_down("right")
+  wait(2s)
+  expect_heads_below_panel(tab)
+  expect is_drawn(tab, 0.0, 130.0, F64(width), is_bonnet)
+  expect is_drawn(tab, 0.0, 130.0, F64(width), is_pale)
+  expect progress(tab)[0] == "0" and tab.has_text(css(".progress header"), "s of light")
 }
 
 // This looks at every frame, since `becomes_true` can miss something so quick.
