@@ -118,6 +118,23 @@ test "in a short window, the progress panel hides neither head, and gives the tr
   expect progress(tab)[0] == "0" and tab.has_text(css(".progress header"), "s of light")
 }
 
+test "from the front or the back of the beach, no head is behind the panel, however tall it grows" {
+  set_time_limit(5m)
+  key = each("up", "down")
+  tab = open_game()
+  tab.store(:local, "kelpie", `{"trust":100,"has_crossed":true,"habits":{"rear":0}}`)
+  tab.set_storage_full(true)
+  go_to_shore(tab)
+  tab.key_down(key)
+  wait(1500ms)
+  tab.key_up(key)
+  for (width, height) in [(320, 320), (640, 320), (844, 390), (480, 450), (700, 510), (1024, 560)] {
+    tab.resize(width, height)
+    wait(250ms)
+    expect_heads_below_panel(tab)
+  }
+}
+
 // This looks at every frame, since `becomes_true` can miss something so quick.
 fn comes_and_goes(is_there: fn() -> Bool) -> Bool {
   var sightings = 0
