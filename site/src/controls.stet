@@ -109,12 +109,16 @@ fn obey(order: Order) {
 }
 
 // A browser makes no click of a tap while another finger is down, so then the touch itself counts.
+pub fn is_second_finger(event: PointerEvent) -> Bool {
+  event.touch and @pointers.any(pointer => pointer.is_finger)
+}
+
 view OrderButton(order: Order, label: Str, is_on: Bool, children: view()) {
   <button
     aria-label={label}
     aria-pressed={is_on}
     on.click={obey(order)}
-    on.pointerdown={if event.touch and @pointers.any(pointer => pointer.is_finger) { obey(order) }}
+    on.pointerdown={if is_second_finger(event) { obey(order) }}
   >
     children()
   </button>

@@ -3,6 +3,7 @@
 .progress h2 { font-size: 1.25rem }
 .progress p { color: var(--mist); font-variant-numeric: tabular-nums }
 .progress dl { display: grid; grid-template-columns: 1fr; gap: 0.1rem 1rem; margin: 0.4rem 0 }
+.fold { display: none }
 .goal { font-style: italic }
 p.unsaved { color: var(--rust) }
 
@@ -36,4 +37,10 @@ p.unsaved { color: var(--rust) }
   .progress h2 { font-size: 0.9rem }
   .progress dl { margin: 0.1rem 0 }
   .advice { min-height: 0; font-size: 0.95rem }
+}
+
+@media (max-height: 440px) {
+  .progress header, .progress dl { margin-right: 1.9rem }
+  .fold { display: grid; place-content: center; position: absolute; top: 0.2rem; right: 0.2rem; width: 2.1rem; min-height: 2.1rem; padding: 0; font-size: 1rem; border-radius: 11px; pointer-events: auto }
+  .folded .bar:not(:first-child), .folded .goal { display: none }
 }

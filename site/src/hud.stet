@@ -1,4 +1,5 @@
 // The figures that are shown during an evening.
+import icons { Icon }
 import ./controls
 import ./game
 import ./narration
@@ -31,14 +32,26 @@ pub view SaveWarning() {
   }
 }
 
+// In a short window it folds down to its heading and the trust. A tall one has no button to fold
+// it.
 pub view Progress() {
+  var is_unfolded = false
   live seconds_left = max(0, daylight_ms - game.tonight.elapsed_ms).ceil_div(1000)
 
-  <section class="progress panel" aria-label="Progress">
+  <section class="progress panel" class.folded={not @is_unfolded} aria-label="Progress">
     <header>
       <h2>"Evening {game.tonight.bond.evenings}"</h2>
       <p>"It's {game.tonight.mood.name} · {@seconds_left}s of light"</p>
     </header>
+    <button
+      class="fold"
+      aria-label="Lessons and goal"
+      aria-expanded={@is_unfolded}
+      on.click={@is_unfolded = not @is_unfolded}
+      on.pointerdown={if controls.is_second_finger(event) { @is_unfolded = not @is_unfolded }}
+    >
+      <Icon name={if @is_unfolded { icons.chevron_up } else { icons.chevron_down }}/>
+    </button>
     <dl>
       <Bar label="Trust" amount={game.tonight.bond.trust} goal={crossing_trust}/>
       for behavior in Behavior.all if behavior.is_lesson {

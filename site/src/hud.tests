@@ -44,6 +44,28 @@ test "the panels fit a small phone, and keep clear of each other" {
   }
 }
 
+test "in a short window, the panel folds to the trust and the light, and one tap shows the rest" {
+  tab = open_game()
+  tab.resize(each(320, 640), 320)
+  tab.store(:local, "kelpie", `{"evenings":11,"trust":30}`)
+  tab.click("Go down to the shore")
+  expect progress(tab) == ["30"] and tab.has_text(css(".progress header"), " 70s of light")
+  expect not tab.is_visible("Teach it to approach, and to stand.")
+  expect not tab.bounding_box(css(".progress header")).overlaps(tab.bounding_box(css(".fold")))
+  tab.tap("Lessons and goal")
+  expect progress(tab) == ["30", "20", "20", "15"]
+  expect tab.is_visible("Teach it to approach, and to stand.")
+
+  // It folds again under one thumb while the other is walking.
+  wait(500ms)
+  tab.finger_down(css("#stage"), 100.0, 180.0)
+  tab.finger_down("Lessons and goal", 10.0, 10.0, finger: 2)
+  tab.finger_up(finger: 2)
+  expect progress(tab) == ["30"]
+  tab.resize(640, 441)
+  expect progress(tab) == ["30", "20", "20", "15"] and not tab.is_visible("Lessons and goal")
+}
+
 test "the bars and the gauge are drawn to their figures" {
   tab = open_game()
   tab.store(:local, "kelpie", `{"trust":30,"habits":{"approach":60}}`)

@@ -24,9 +24,14 @@ fn overlay() -> Overlay? {
   Overlay { panel_top: panel.y, tools_corner: xy(tools.x, tools.y + tools.height) }
 }
 
+fn progress_corner() -> Vector? {
+  panel = try page.rect(".progress")
+  xy(panel.x + panel.width, panel.y + panel.height)
+}
+
 fn clearing() -> Clearing {
   Clearing {
-    top: page.rect(".progress").map(panel => panel.y + panel.height) else 0.0,
+    top: progress_corner()?.y else 0.0,
     bottom: page.rect(".dock")?.y else window_size().y,
   }
 }
@@ -54,7 +59,7 @@ fn animate(canvas: HTMLCanvasElement) {
     ms = (now.floor() - last_frame.floor()).to_int_clamped(0, 250)
     last_frame = now
     if not notebook.is_open { game.advance(controls.intent(@picture.camera), ms) }
-    @picture.follow(game.tonight, window_size(), overlay(), F64(ms) / 1000.0)
+    @picture.follow(game.tonight, window_size(), overlay(), progress_corner(), F64(ms) / 1000.0)
     density = fit(canvas, window_size())
     pen.set_transform(density, 0, 0, density, 0, 0)
     @picture.draw(pen, game.tonight, clearing())

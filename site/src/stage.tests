@@ -133,6 +133,11 @@ test "from the front or the back of the beach, no head is behind the panel, howe
     wait(250ms)
     expect_heads_below_panel(tab)
   }
+
+  tab.resize(320, 320)
+  tab.click("Lessons and goal")
+  wait(250ms)
+  expect_heads_below_panel(tab)
 }
 
 // This looks at every frame, since `becomes_true` can miss something so quick.

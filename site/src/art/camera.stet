@@ -35,9 +35,12 @@ pub fn Camera.framing(evening: Evening, window: Vector, overlay: Overlay? = none
     :offering(_) if overlay is some(cover) => offer_shot(evening, window, cover)
     :judged(_) | :over(_) =>
       two_shot(evening, window, 520.0, if window.x < 640.0 { 0.45 } else { 0.52 })
-    else => two_shot(evening, window, 560.0, (1.0 - 160.0 / window.y).clamp(0.5, 0.66))
+    else => two_shot(evening, window, 560.0, footing(window))
   }
 }
+
+// How far down the window their feet are during training, as a share of its height.
+fn footing(window: Vector) -> F64 { (1.0 - 160.0 / window.y).clamp(0.5, 0.66) }
 
 // The title goes to the left of the kelpie, or under it in an upright window.
 fn title_shot(kelpie: Vector, window: Vector) -> Camera {
@@ -83,6 +86,37 @@ fn two_shot(evening: Evening, window: Vector, height: F64, ground: F64) -> Camer
   lead = if evening.phase is :riding(_, _) { 40.0 * evening.kelpie.velocity.x } else { 0.0 }
   feet = xy((left + right) / 2.0 + lead, max(player.y, kelpie.y))
   Camera { focus: feet - xy(0.0, (ground - 0.5) * window.y / zoom), zoom, window }
+}
+
+// No part of a head is further left or higher than this from the ground under its owner, unless the
+// kelpie rears.
+const players_head = xy(-30.0, -190.0)
+const kelpies_head = xy(-200.0, -260.0)
+
+// However tall the progress panel is, the picture shrinks toward a row at least this far below it.
+const least_headroom = 70.0
+
+// Draws back just far enough to keep both heads clear of the progress panel, which reaches from the
+// window's top left to `corner`.
+pub fn Camera.clear_of(self, corner: Vector?, evening: Evening) -> Camera {
+  panel = corner else return self
+  pivot = xy(@window.x / 2.0, max(footing(@window) * @window.y, panel.y + least_headroom))
+  var zoom = @zoom
+  for (place, reach) in [
+    (evening.player.position, players_head),
+    (evening.kelpie.position, kelpies_head),
+  ] {
+    head = @pixel_of(on_stage(place) + reach * size_at(place))
+
+    // Beside the panel the ceiling slopes up, or the picture would jump as a head came under it.
+    // Drawing back moves a head toward the pivot, which may be to its left.
+    ceiling = panel.y - (min(head.x, pivot.x) - panel.x).clamp(0.0, panel.y)
+    if head.y < ceiling {
+      zoom = min(zoom, @zoom * (pivot.y - ceiling) / (pivot.y - head.y))
+    }
+  }
+
+  Camera { ..self, zoom, focus: @point_at(pivot) - (pivot - @window / 2.0) / zoom }
 }
 
 pub fn Camera.drift_toward(edit self, goal: Camera, seconds: F64) {

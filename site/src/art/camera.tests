@@ -101,3 +101,19 @@ test "a panel that fills the window doesn't turn the picture over" {
   overlay = Overlay { panel_top: each(0.0, 12.0), tools_corner: xy(54.0, 78.0) }
   expect Camera.framing(evening, xy(100.0, 100.0), overlay: overlay).zoom > 0.0
 }
+
+test "it draws back from the progress panel no further than it must, and their feet stay put" {
+  var evening = Evening { ..Evening.begin(Bond {}, 1), phase: :working }
+  evening.kelpie.position = xy(0.5, 2.0)
+  (window, corner, percent) = each(
+    (xy(1280.0, 720.0), xy(332.0, 177.0), "100"),
+    // There are 110 pixels from the panel to their feet, and the kelpie would take 122.
+    (xy(560.0, 320.0), xy(280.0, 50.0), "90"),
+  )
+
+  framed = Camera.framing(evening, window)
+  cleared = framed.clear_of(corner, evening)
+  expect (100.0 * cleared.zoom / framed.zoom).to_fixed(0) == percent
+  feet = on_stage(evening.player.position)
+  expect (cleared.pixel_of(feet).y - framed.pixel_of(feet).y).abs() < 0.001
+}

@@ -24,7 +24,15 @@ pub fn Scene.new(evening: Evening, window: Vector) -> Scene {
   Scene { camera: Camera.framing(evening, window) }
 }
 
-pub fn Scene.follow(edit self, evening: Evening, window: Vector, overlay: Overlay?, seconds: F64) {
+// `progress_corner` is the bottom right of the progress panel, while that's showing.
+pub fn Scene.follow(
+  edit self,
+  evening: Evening,
+  window: Vector,
+  overlay: Overlay?,
+  progress_corner: Vector?,
+  seconds: F64,
+) {
   @time += seconds
   aurora_due = if is_crossing(evening) { 1.0 } else { 0.0 }
   @offshore = min(aurora_due, @offshore + seconds * max(0.0, -evening.kelpie.position.y) / 20.0)
@@ -32,7 +40,11 @@ pub fn Scene.follow(edit self, evening: Evening, window: Vector, overlay: Overla
   @darkness += (max(evening.darkness(), aurora_due) - @darkness) * paint.easing(1.5, seconds)
   @creature.follow(evening, @time, seconds)
   @figure.follow(evening, @time, seconds)
-  @camera.drift_toward(Camera.framing(evening, window, overlay: overlay), seconds)
+  goal = Camera.framing(evening, window, overlay: overlay)
+  @camera.drift_toward(goal.clear_of(progress_corner, evening), seconds)
+
+  // The camera lags behind its goal, and a head mustn't slip behind the panel meanwhile.
+  @camera = @camera.clear_of(progress_corner, evening)
 }
 
 pub fn Scene.draw(self, pen: Pen, evening: Evening, clearing: Clearing) {

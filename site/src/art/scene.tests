@@ -52,7 +52,7 @@ test "wherever the two go, in any window, neither head is behind the progress pa
       rides.carry_on(edit evening)
       _ = evening.advance(Intent { direction, pace: walk.pace, is_looking: walk.is_looking }, 50)
       has_panel = evening.phase is :arriving | :working | :bolting | :leaving
-      scene.follow(evening, window, none, 0.05)
+      scene.follow(evening, window, none, if has_panel { some(panel) } else { none }, 0.05)
       expect not has_panel
         or heads(scene, evening).all(head => head.x > panel.x or head.y > panel.y)
     }
