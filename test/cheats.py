@@ -4,7 +4,7 @@
 import pathlib, shutil, subprocess, sys, tempfile
 
 # EVENING stands for each name that the evening in play goes by there.
-names = ["@tonight"]
+names = ["@tonight", "play.tonight"]
 cheats = [
     # It sets a habit, on the evening itself or by putting another in its place.
     "pub fn cheat() { EVENING.bond.habits.stand = 100 }",
@@ -29,14 +29,23 @@ with tempfile.TemporaryDirectory() as folder:
     honest = game.read_text()
 
     def check(added):
-        game.write_text(f"{honest}\n{added}\n")
+        game.write_text(f"import ./rules/evening\n{honest}\n{added}\n")
         return subprocess.run(["stet", "check"], cwd=project, capture_output=True, text=True)
+
+    # The error has to be the right one, or a cheat that no longer compiled would count as caught.
+    def expect_refusal(added, *codes):
+        result = check(added)
+        said = result.stdout + result.stderr
+        if result.returncode == 0 or not any(f"error: {code}:" in said for code in codes):
+            sys.exit(f"This wasn't refused as it should be:\n{added}\n{said}")
 
     for name in names:
         reading = check(f"pub fn look() -> Int {{ {name}.bond.habits.stand }}")
         if reading.returncode != 0:
             sys.exit(f"Just reading {name} was refused:\n{reading.stdout}{reading.stderr}")
         for cheat in cheats:
-            added = cheat.replace("EVENING", name)
-            if check(added).returncode == 0:
-                sys.exit(f"This got through:\n{added}")
+            expect_refusal(cheat.replace("EVENING", name), "immutable", "view")
+
+    # It forges a save, which the game would load as another tab's.
+    forged = '`{"habits":{"stand":100}}`'
+    expect_refusal(f'pub fn cheat() {{ _ = Storage.set(:local, "kelpie", {forged}) }}', "over-limits")

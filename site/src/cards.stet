@@ -3,11 +3,12 @@ import ./controls
 import ./game
 import ./hud { SaveWarning }
 import ./rules/habits { Behavior }
+import ./rules/play
 import ./rules/rides { Outcome }
 
 fn begin() {
   controls.relax()
-  game.begin_evening()
+  play.begin_evening()
 }
 
 pub view Title() {

@@ -3,6 +3,7 @@ import test_tabs { BrowserTab, becomes_true, role, wait }
 import ./helpers {
   advice, await_offer, go_to_shore, open_game, press_on_it, progress, teach_an_approach,
 }
+import ./rules/bond { Bond }
 
 with test_tabs
 

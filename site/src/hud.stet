@@ -6,6 +6,7 @@ import ./narration
 import ./rules/bond { crossing_trust }
 import ./rules/evening { daylight_ms }
 import ./rules/habits { Behavior, learned_strength }
+import ./rules/play
 import ./rules/pressure { noticed_pressure }
 
 // A figure out of a hundred, with a notch at its goal if it has one.
@@ -27,7 +28,7 @@ pub view Bar(label: Str, amount: Int, goal: Int? = none) {
 }
 
 pub view SaveWarning() {
-  if game.is_unsaved {
+  if play.is_unsaved {
     <p class="unsaved" role="alert">"Your progress can't be saved on this device."</p>
   }
 }

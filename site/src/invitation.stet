@@ -2,6 +2,7 @@
 import widgets/shortcuts { Command }
 import ./game
 import ./portrait { Portrait }
+import ./rules/play
 import ./rules/rides { Outcome, Verdict }
 
 pub const answers: List<Command<Bool>> = [
@@ -14,7 +15,7 @@ var listener = shortcuts.Listener()
 // A key that was held down before the offer isn't an answer to it.
 pub fn press_key(event: KeyEvent) {
   if @listener.press(event, answers) is some(is_accepted) and not event.repeat {
-    game.answer(is_accepted)
+    play.answer(is_accepted)
   }
 }
 
@@ -34,10 +35,10 @@ pub view Question() {
       ". If one looks tense or restless, that may only be midges. If two do, it's a trick."
     </p>
     <div class="buttons">
-      <button aria-label="Climb on" disabled={@is_new} on.click={game.answer(true)}>
+      <button aria-label="Climb on" disabled={@is_new} on.click={play.answer(true)}>
         "Climb on" <kbd>"Y"</kbd>
       </button>
-      <button aria-label="Not this time" disabled={@is_new} on.click={game.answer(false)}>
+      <button aria-label="Not this time" disabled={@is_new} on.click={play.answer(false)}>
         "Not this time" <kbd>"N"</kbd>
       </button>
     </div>
@@ -75,7 +76,7 @@ pub view Reckoning(verdict: Verdict) {
       for sign in verdict.offer.signs() { <Portrait sign={sign}/> }
     </ul>
     <div class="buttons">
-      <button class="primary" autofocus on.click={game.carry_on()}>"Carry on"</button>
+      <button class="primary" autofocus on.click={play.carry_on()}>"Carry on"</button>
     </div>
   </section>
 }

@@ -10,6 +10,7 @@ import ./invitation
 import ./portrait { Portrait }
 import ./rules/bond { Bond, crossing_trust }
 import ./rules/habits { Behavior, learned_strength }
+import ./rules/play
 import ./rules/signs { Part, Sign }
 
 table Chapter | title: Str {
@@ -142,7 +143,7 @@ action start_over() {
     accept: "Let it go",
     is_destructive: true,
   ) {
-    game.start_over()
+    play.start_over()
     @is_open = false
   }
 }
