@@ -277,3 +277,12 @@ test "whatever the gaze, the pace and the brush do, one unbroken retreat teaches
     }
   }
 }
+
+test "halting from a stride is a release, and halting from a walk isn't" {
+  pace = each(pressure.Pace.all)
+  var evening = at_work(:stand, bond: Bond { trust: 100 })
+  evening.run(stare, 2000)
+  evening.run(Intent { ..stare, direction: xy(1.0, 0.0), pace }, 200)
+  evening.run(Intent { ..stare, pace }, 200)
+  expect evening.phase == :working and evening.lessons.size == Int(pace == :stride)
+}
