@@ -19,6 +19,27 @@ test "doing as the advice says teaches the lesson that it names" {
   expect progress(tab) == ["1", "28", "20", "15"]
 }
 
+test "at the end of the beach, the advice gives a way to ease off that works there" {
+  set_time_limit(2m)
+  tab = open_game()
+  tab.store(:local, "kelpie", `{"trust":60,"habits":{"approach":100,"stand":85,"graze":0,"shy":0}}`)
+  tab.click("Go down to the shore")
+  tab.press("b")
+  tab.press("3")
+  tab.key_down("left")
+  expect becomes_true(
+    30s,
+    () => advice(tab) == "You're out of room. Go round the kelpie, into the open.",
+  )
+  tab.press("space")
+  wait(250ms)
+  expect advice(tab) == "Now! You're out of room, so look away while it's leaning into the brush."
+  expect progress(tab) == ["60", "100", "85", "15"]
+  tab.press("space")
+  wait(250ms)
+  expect progress(tab) == ["61", "100", "85", "23"]
+}
+
 test "the gauge shows the pressure, and a charge sends the kelpie bolting" {
   tab = open_game()
   go_to_shore(tab)
