@@ -5,6 +5,6 @@ limits site
   may connect to self
 
   // Whatever is saved is loaded as the kelpie's habits. The sound only keeps its own setting.
-  only site/src/rules/play, site/src/sound may use storage.slot, Storage
+  only site/src/rules/play, site/src/sound may use Storage
 
 ui site/

@@ -29,7 +29,7 @@ with tempfile.TemporaryDirectory() as folder:
     honest = game.read_text()
 
     def check(added):
-        game.write_text(f"import ./rules/evening\n{honest}\n{added}\n")
+        game.write_text(f"import storage\nimport ./rules/evening\n{honest}\n{added}\n")
         return subprocess.run(["stet", "check"], cwd=project, capture_output=True, text=True)
 
     # The error has to be the right one, or a cheat that no longer compiled would count as caught.
@@ -49,3 +49,4 @@ with tempfile.TemporaryDirectory() as folder:
     # It forges a save, which the game would load as another tab's.
     forged = '`{"habits":{"stand":100}}`'
     expect_refusal(f'pub fn cheat() {{ _ = Storage.set(:local, "kelpie", {forged}) }}', "over-limits")
+    expect_refusal('live forged = storage.slot("kelpie", 0)', "over-limits")
