@@ -40,7 +40,7 @@ p.unsaved { color: var(--rust) }
 }
 
 @media (max-height: 440px) {
-  .progress header, .progress dl { margin-right: 1.9rem }
+  .progress header, .progress dl { margin-right: 2.15rem }
   .fold { display: grid; place-content: center; position: absolute; top: 0.2rem; right: 0.2rem; width: 2.1rem; min-height: 2.1rem; padding: 0; font-size: 1rem; border-radius: 11px; pointer-events: auto }
   .folded .bar:not(:first-child), .folded .goal { display: none }
 }
