@@ -4,6 +4,7 @@ import ./habits { Behavior, Habits }
 import ./rides { Verdict }
 import ./signs { Sign }
 import ./temper { Trust }
+import ./trials { BestTimes, Trial }
 
 // The kelpie needs this much trust before it will carry anyone across the loch.
 pub const crossing_trust = 75
@@ -18,6 +19,7 @@ pub data Bond is Json {
   offers_read_right: u32 = 0,
   soakings: u32 = 0,
   has_crossed: Bool = false,
+  best_times: BestTimes = BestTimes {},
 }
 
 pub fn Bond.change_trust(edit self, change: i8) { @trust = (@trust + Int(change)).clamp(0, 100) }
@@ -41,4 +43,22 @@ pub fn Bond.remember(edit self, verdict: Verdict) {
   for sign in verdict.offer.signs() {
     if not @known_signs.has(sign) { @known_signs.push(sign) }
   }
+}
+
+pub fn Bond.has_passed(self, trial: Trial) -> Bool { @best_times.ms(trial) is not none }
+
+pub fn Bond.pass(edit self, trial: Trial, ms: u32) {
+  // Only the first pass earns trust, and only a quicker one replaces a time.
+  claim if (old @best_times).ms(trial) is some(best) {
+    @trust == old @trust and @best_times.ms(trial) == min(best, ms)
+  } else {
+    @trust == min(100, old @trust + 5) and @best_times.ms(trial) == ms
+  }
+
+  claim every other: Trial {
+    other == trial or @best_times.ms(other) == (old @best_times).ms(other)
+  }
+
+  if not @has_passed(trial) { @change_trust(5) }
+  @best_times.record(trial, ms)
 }
