@@ -10,7 +10,8 @@ pub fn description(evening: Evening) -> Text {
   match evening.phase {
     :waiting => "A pale horse with a mane of weed stands in the shallows of a loch at dusk."
     :arriving => "The kelpie is wading ashore."
-    :working => "The kelpie is {meters} meters to your {side}, {kelpie.behavior.doing}."
+    :working | :on_trial(_, _) => "The kelpie is {meters} meters to your {side}, {kelpie.behavior.doing}."
+    :shifted(trial, _) => "The kelpie has become {trial.shape}."
     :bolting | :leaving => "The kelpie is going into the loch."
     :sidling(_) => "The kelpie is sidling up to you."
     :offering(offer) =>

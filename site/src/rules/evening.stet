@@ -1,5 +1,6 @@
 // One evening on the beach, from the kelpie's coming ashore until dark.
 import random { Rng }
+import ./attempts { Failure }
 import ./bond { Bond }
 import ./habits { Behavior, full_strength }
 import ./kelpie { Kelpie, Nerves }
@@ -7,10 +8,12 @@ import ./offer { Offer }
 import ./player { Intent, Player }
 import ./pressure { Pressure, Stance, Tension, eases_off, noticed_pressure }
 import ./rides { Verdict }
+import ./steps { Step }
 import ./temper { Mood }
+import ./trials { Trial }
 import ./vector { Vector, xy }
 
-// The light only fades while the player is free to work.
+// The light only fades while the player is free to work, or in a trial.
 pub const daylight_ms = 70_000
 
 // Pressure beyond its tolerance builds alarm, and at this much the kelpie bolts.
@@ -26,6 +29,9 @@ pub type Phase =
   | waiting
   | arriving
   | working
+  | on_trial(step: Step, spent_ms: Int)
+  // It has passed a trial in this time, and has taken that trial's shape.
+  | shifted(trial: Trial, ms: u32)
   | bolting
   // It has made up its mind, and is walking over to make the offer.
   | sidling(Offer)
@@ -63,6 +69,10 @@ pub data Evening {
   offer_shown_ms: Int = 0,
   lessons: List<Lesson> = [],
   last_lesson_ms: Int = 0,
+  shape_shown_ms: Int = 0,
+  // This is why a trial last failed, if the work hasn't been taken up afresh since.
+  failure: Failure? = none,
+  failed_at_ms: Int = 0,
 }
 
 // The scene before play, with the kelpie watching from the shallows.
@@ -95,6 +105,9 @@ pub fn Evening.begin(take bond: Bond, seed: Int) -> Evening {
   }
 
   claim result.bond.trust == old bond.trust
+
+  // It neither passes a trial nor forgets one.
+  claim result.bond.best_times == old bond.best_times
 
   // It comes ashore with no offer in mind, and no hold to be released from.
   claim result.phase == :arriving and result.tension == Tension {} and result.lessons.is_empty()
@@ -133,6 +146,14 @@ pub spec fn Evening.stance_after(self, intent: Intent, ms: Int) -> Stance {
   @kelpie.sense(player)
 }
 
+// What a moment of `intent` makes of a trial's step, once both of them have moved.
+spec fn Evening.progress_after(self, step: Step, intent: Intent, ms: Int) -> steps.Progress {
+  var moved = self
+  moved.walk(intent, F64(ms) / 1000.0)
+  step.guide(edit moved.kelpie, moved.player, F64(ms) / 1000.0)
+  step.after(moved.kelpie, moved.player, ms)
+}
+
 // Lets a moment pass, and returns what was learned if the player released the pressure in it.
 pub fn Evening.advance(edit self, intent: Intent, ms: Int) -> Lesson? {
   require ms > 0
@@ -140,6 +161,7 @@ pub fn Evening.advance(edit self, intent: Intent, ms: Int) -> Lesson? {
   spec doing = old @kelpie.behavior
   spec stance = (old self).stance_after(intent, ms)
   spec felt = stance.pressure()
+  spec is_on_trial = old @phase is :on_trial(_, _)
   spec has_eased_off = eases_off(old @tension, (old self).pressure_now(), felt)
 
   // Releasing pressure strengthens only the behavior happening at that moment.
@@ -171,7 +193,7 @@ pub fn Evening.advance(edit self, intent: Intent, ms: Int) -> Lesson? {
   claim if old @phase == :working and @phase == :working and is_holding {
     @tension.held_ms == min(old @tension.held_ms + ms, 1500)
       and @tension.slack == max(0, old @tension.slack + (old self).pressure_now() - felt)
-  } else if old @phase == :working {
+  } else if old @phase == :working or is_on_trial {
     @tension.held_ms == 0 and @tension.slack == 0
   } else {
     @tension == old @tension
@@ -184,7 +206,7 @@ pub fn Evening.advance(edit self, intent: Intent, ms: Int) -> Lesson? {
   }
 
   // The player gets time to teach, since only a fright, the dark or an offer stops the work.
-  claim @elapsed_ms == old @elapsed_ms + (if old @phase == :working { ms } else { 0 })
+  claim @elapsed_ms == old @elapsed_ms + (if old @phase == :working or is_on_trial { ms } else { 0 })
   claim if old @phase == :working {
     match @phase {
       :working => @alarm < bolting_alarm
@@ -218,11 +240,52 @@ pub fn Evening.advance(edit self, intent: Intent, ms: Int) -> Lesson? {
   }
 
   claim @phase.verdict() == (old @phase).verdict()
-  claim old @phase == :working or (@bond == old @bond and @mood == old @mood)
+  claim old @phase == :working or is_on_trial or (@bond == old @bond and @mood == old @mood)
+
+  // No trial changes a habit, and nor does the shape that follows one.
+  claim if old @phase is :on_trial(_, _) | :shifted(_, _) { @bond.habits == before }
+
+  // A trial is passed, or goes on, exactly when the kelpie is unafraid, there's still light, and its
+  // attention lasts. Otherwise it has failed, which costs only light unless the kelpie bolts.
+  claim if old @phase is :on_trial(step, earlier_ms) {
+    spec spent_ms = earlier_ms + ms
+    spec allowed_ms = step.trial().attention_ms(before)
+    spec is_calm_and_light = felt <= (old self).tolerance() and @elapsed_ms < 70_000
+    spec progress = (old self).progress_after(step, intent, ms)
+    if is_calm_and_light and progress is :finished and spent_ms <= allowed_ms {
+      @phase is :shifted(trial, time) and trial == step.trial() and time == spent_ms
+    } else if @phase == :bolting {
+      felt > (old self).tolerance() or old @alarm >= bolting_alarm
+    } else if is_calm_and_light and progress is :next(next) and spent_ms < allowed_ms {
+      identical(@phase, :on_trial(next, spent_ms)) and @bond == old @bond and @mood == old @mood
+    } else {
+      @phase is :working | :leaving and @bond == old @bond and @mood == old @mood
+    }
+  } else {
+    @phase is not :on_trial(_, _) and (@phase is not :shifted(_, _) or @phase == old @phase)
+  }
+
+  // Nothing else puts a pass or a time in the notebook, and nothing takes one out.
+  claim every other: Trial {
+    if is_on_trial and @phase is :shifted(trial, time) and trial == other {
+      @bond.best_times.ms(trial) == min(time, (old @bond.best_times).ms(trial) else time)
+    } else {
+      @bond.best_times.ms(other) == (old @bond.best_times).ms(other)
+    }
+  }
+
+  // The shape lasts three seconds, and only then is it back at work, where an offer may come.
+  claim if @phase is :shifted(_, _) and is_on_trial { @shape_shown_ms == 0 }
+  claim if old @phase is :shifted(_, _) {
+    @shape_shown_ms == old @shape_shown_ms + ms
+      and @phase == (if @shape_shown_ms >= 3000 { :working } else { old @phase })
+  }
 
   seconds = F64(ms) / 1000.0
   match copy @phase {
     :working => return @work(intent, ms)
+    :on_trial(step, spent_ms) => @undergo(step, spent_ms, intent, ms)
+    :shifted(_, _) => attempts.show_shape(edit self, ms)
     :arriving | :bolting | :leaving => {
       @walk(intent, seconds)
       @travel(seconds)
@@ -263,6 +326,7 @@ fn Evening.travel(edit self, seconds: F64) {
 pub fn Evening.resume_work(edit self) {
   @kelpie.settle(@player)
   @phase = :working
+  @failure = none
 }
 
 // Whatever pressure was on is forgotten, since the player didn't release it.
@@ -282,8 +346,7 @@ fn Evening.work(edit self, intent: Intent, ms: Int) -> Lesson? {
 
   is_between_bouts = @kelpie.bout_left_ms <= ms
   @kelpie.act(@bond.habits, @nerves(), @player, ms, edit @rng)
-  @alarm = max(0, @alarm + ms * alarm_rate(after - @tolerance()))
-  @elapsed_ms += ms
+  @bear(after, ms)
   if @alarm >= bolting_alarm {
     @bolt()
   } else if @elapsed_ms >= daylight_ms {
@@ -293,6 +356,27 @@ fn Evening.work(edit self, intent: Intent, ms: Int) -> Lesson? {
   }
 
   lesson
+}
+
+// A trial tests and doesn't teach, so the pressure is felt but never held.
+fn Evening.undergo(edit self, step: Step, spent_ms: Int, intent: Intent, ms: Int) {
+  seconds = F64(ms) / 1000.0
+  @walk(intent, seconds)
+  @tension = Tension { pressure: @kelpie.sense(@player).pressure() }
+  step.guide(edit @kelpie, @player, seconds)
+  @bear(@tension.pressure, ms)
+  attempts.judge(edit self, step, spent_ms + ms, ms)
+  if @alarm >= bolting_alarm {
+    @bolt()
+  } else if @elapsed_ms >= daylight_ms {
+    @break_off(:leaving)
+  }
+}
+
+// The alarm rises or ebbs, and the light fades.
+fn Evening.bear(edit self, pressure: Pressure, ms: Int) {
+  @alarm = max(0, @alarm + ms * alarm_rate(pressure - @tolerance()))
+  @elapsed_ms += ms
 }
 
 // A little too much pressure leaves a few seconds to back off, but a charge leaves none.

@@ -1,0 +1,206 @@
+import math
+import ./bond { Bond }
+import ./habits { Habits }
+import ./kelpie { Kelpie }
+import ./player { Intent, Player }
+import ./trials { BestTimes }
+import ./vector { xy }
+
+const leftward = xy(-1.0, 0.0)
+const creep_left = Intent { direction: leftward, pace: :creep }
+const brush = Intent { holds_brush: true }
+
+// The player is `gap` meters to the left of the kelpie, which is grazing with its back to them.
+fn at_work(bond: Bond, kelpie_at: Vector, gap: F64) -> Evening {
+  Evening {
+    ..Evening.begin(Bond {}, 1),
+    bond,
+    mood: :curious,
+    phase: :working,
+    kelpie: Kelpie { position: kelpie_at, facing: 1.0, behavior: :graze, bout_left_ms: 3000 },
+    player: Player { position: kelpie_at - xy(gap, 0.0) },
+  }
+}
+
+fn started(trial: Trial, take evening: Evening) -> Evening {
+  start(edit evening, trial)
+  expect evening.phase is :on_trial(_, 0)
+  evening
+}
+
+fn run(edit evening: Evening, intent: Intent, ms: Int) {
+  for _ in 0..ms / 20 { _ = evening.advance(intent, 20) }
+}
+
+// Plays until the trial is over, and returns how long that took.
+fn play_out(edit evening: Evening, choose: fn(Evening) -> Intent) -> Int {
+  from_ms = copy evening.elapsed_ms
+  while evening.phase is :on_trial(_, _) { _ = evening.advance(choose(evening), 20) }
+  evening.elapsed_ms - from_ms
+}
+
+test "a trial starts only if it's open, and the kelpie is calm, near and not far from the middle" {
+  bond = Bond { habits: Habits { approach: 59, stand: 60 } }
+  ready = at_work(bond, xy(-7.0, 2.0), 4.0)
+  expect Trial.all.map(trial => obstacles(ready, trial)) == [[:not_open], [], [:not_open]]
+  expect started(:stay, ready).kelpie.facing == -1.0
+  expect started(:stay, ready).kelpie.behavior == :stand
+
+  (before, obstacle) = each(
+    (at_work(bond, xy(-7.5, 2.0), 3.0), Obstacle.off_middle),
+    (at_work(bond, xy(0.0, 2.0), 4.5), Obstacle.too_far),
+    (Evening { ..ready, tension: Tension { pressure: 59 } }, Obstacle.afraid),
+    (Evening { ..ready, phase: :arriving }, Obstacle.not_at_work),
+    (started(:stay, ready), Obstacle.not_at_work),
+  )
+
+  var after = copy before
+  start(edit after, :stay)
+  expect obstacles(before, :stay) == [obstacle] and after.phase == before.phase
+}
+
+fn before_lead(graze: habits.Strength = 20) -> Evening {
+  at_work(Bond { trust: 40, habits: Habits { approach: 80, graze } }, xy(2.0, 2.0), 2.5)
+}
+
+test "creeping passes Lead in 12.5 seconds, and the light and the player wait for the otter" {
+  var evening = started(:lead, before_lead())
+  expect evening.phase == :on_trial(:lead(-6.0, -1.0), 0)
+  ms = play_out(edit evening, _ => creep_left)
+  expect 12_500 <= ms <= 12_520 and evening.phase == :shifted(:lead, u32(ms))
+  expect evening.bond
+    == Bond { ..before_lead().bond, trust: 45, best_times: BestTimes { lead: u32(ms) } }
+
+  place = copy evening.player.position
+  run(edit evening, creep_left, 2980)
+  expect evening.phase is :shifted(_, _)
+  run(edit evening, creep_left, 20)
+  expect evening.phase == :working and evening.elapsed_ms == ms and evening.player.position == place
+}
+
+test "a second pass, in 9 seconds, sets the time and earns nothing" {
+  var evening = started(:lead, before_lead())
+  evening.bond.pass(:lead, 12_500)
+  run(edit evening, Intent { is_looking: true }, 1000)
+  run(edit evening, Intent { direction: leftward }, 4000)
+  _ = play_out(edit evening, _ => creep_left)
+  expect evening.bond.trust == 45 and evening.bond.best_times.lead is some(9000..=9020)
+}
+
+test "when its attention runs out it turns to its strongest vice, and can be asked again at once" {
+  var evening = started(:lead, before_lead(graze: 44))
+  expect play_out(edit evening, _ => creep_left) == 9000
+  expect evening.failure == :distracted(:graze) and evening.bond == before_lead(graze: 44).bond
+  run(edit evening, Intent {}, 2000)
+  expect evening.kelpie.behavior == :graze and obstacles(evening, :lead) == []
+}
+
+test "it isn't led by someone who looks at it, and loses someone who never slows down" {
+  var watched = started(:lead, before_lead()), outpaced = started(:lead, before_lead())
+  expect play_out(edit watched, _ => Intent { ..creep_left, is_looking: true }) == 15_000
+  expect watched.kelpie.position == xy(2.0, 2.0)
+  expect play_out(edit outpaced, _ => Intent { direction: leftward }) == 15_000
+  expect (outpaced.kelpie.position.x + 3.0).abs() < 0.1
+}
+
+fn before_stay() -> Evening {
+  at_work(Bond { trust: 30, habits: Habits { stand: 80 } }, xy(0.0, 1.0), 3.0)
+}
+
+// Walks round on the landward side, 2.5 meters from the kelpie, until the step changes.
+fn walk_round(edit evening: Evening, to_x: F64) {
+  :on_trial(step, _) = copy evening.phase else panic("There's no trial.")
+  for corner in 1..=8 {
+    angle = F64(corner) * math.tau / 16.0
+    place = if corner == 8 {
+      xy(to_x, 1.0)
+    } else {
+      xy(-2.5 * to_x.sign() * angle.cos(), 1.0 + 2.5 * angle.sin())
+    }
+
+    while (place - evening.player.position).length() > 0.05 {
+      if not (evening.phase is :on_trial(now, _) and now == step) { return }
+      run(edit evening, Intent { direction: place - evening.player.position }, 20)
+    }
+  }
+}
+
+test "walking round it and back passes Stay" {
+  var evening = started(:stay, before_stay())
+  walk_round(edit evening, 3.0)
+  expect evening.phase is :on_trial(:come_back, _) and evening.kelpie.facing == -1.0
+  walk_round(edit evening, -3.0)
+  expect evening.phase is :shifted(:stay, _) and evening.bond.trust == 35
+}
+
+test "a look from close behind fails Stay at once, and costs no trust" {
+  var evening = started(:stay, before_stay())
+  walk_round(edit evening, 1.8)
+  evening.player.position = xy(1.8, 1.0)
+  expect play_out(edit evening, _ => Intent { is_looking: true }) == 20
+  expect evening.tension.pressure == 73 and evening.tolerance() == 68 and evening.failure == :fear
+  run(edit evening, Intent {}, 1000)
+  expect evening.bond == before_stay().bond and evening.mood == :curious
+}
+
+fn before_groom() -> Evening {
+  at_work(Bond { trust: 60, habits: Habits { stand: 85, accept_brush: 85 } }, xy(0.0, 2.0), 2.4)
+}
+
+test "three retreats pass Groom" {
+  var evening = started(:groom, before_groom())
+  for retreat in 1..=3 {
+    while evening.player.position.x < -2.4 {
+      run(edit evening, Intent { ..brush, direction: xy(1.0, 0.0) }, 20)
+    }
+
+    while evening.phase is :on_trial(:brush(_, _), _) { run(edit evening, brush, 20) }
+    run(edit evening, Intent { ..brush, direction: leftward }, 620)
+    expect (evening.phase is :shifted(:groom, _)) == (retreat == 3)
+  }
+
+  expect evening.bond.habits == before_groom().bond.habits and evening.lessons == []
+}
+
+test "staying put at the first toss fails Groom 3.5 seconds in" {
+  var evening = started(:groom, before_groom())
+  expect play_out(edit evening, _ => brush) == 3500 and evening.failure == :too_slow
+}
+
+test "a trial drops a hold, and an offer that falls due waits until it's a horse again" {
+  var evening = Evening { ..before_lead(), elapsed_ms: 18_000 }
+  evening.kelpie.behavior = :stand
+  run(edit evening, Intent { is_looking: true }, 2000)
+  expect evening.tension.is_ready()
+  start(edit evening, :lead)
+  _ = play_out(edit evening, _ => creep_left)
+  run(edit evening, creep_left, 2980)
+  expect evening.phase is :shifted(:lead, _) and evening.elapsed_ms > 32_000
+  run(edit evening, Intent {}, 3000)
+  expect evening.phase is :offering(_) and evening.lessons == []
+}
+
+test "fear, the dark and a lapse of attention each fail a trial in its very last moment" {
+  (spent_ms, elapsed_ms, intent, failure) = each<(Int, Int, Intent, Failure?)>(
+    (14_980, 69_979, Intent {}, none),
+    (14_981, 20_000, Intent {}, :distracted(:graze)),
+    (5000, 69_980, Intent {}, :dark),
+    (5000, 20_000, Intent { direction: xy(1.0, 0.0), pace: :stride, is_looking: true }, :fear),
+  )
+
+  var evening = Evening {
+    ..started(:stay, before_stay()),
+    phase: :on_trial(:come_back, spent_ms),
+    elapsed_ms,
+  }
+
+  _ = evening.advance(intent, 20)
+  expect evening.failure == failure and evening.bond.has_passed(:stay) == (failure is none)
+  expect (evening.phase == :leaving) == (failure == :dark)
+}
+
+test "a charge in a trial fails it, and then sends the kelpie bolting as ever" {
+  var evening = started(:stay, before_stay())
+  run(edit evening, Intent { direction: xy(1.0, 0.0), pace: :stride, is_looking: true }, 1000)
+  expect evening.failure == :fear and evening.phase == :bolting and evening.bond.trust == 25
+}
