@@ -1,4 +1,5 @@
 // What the page says about an evening.
+import ./coaching
 import ./rules/bond { Bond }
 import ./rules/evening { Evening, Lesson }
 
@@ -6,11 +7,14 @@ import ./rules/evening { Evening, Lesson }
 pub fn description(evening: Evening) -> Text {
   kelpie = evening.kelpie
   meters = kelpie.distance_to(evening.player).to_fixed(0)
-  side = if kelpie.position.x < evening.player.position.x { "left" } else { "right" }
+  side = coaching.side_of(kelpie.position, evening)
   match evening.phase {
     :waiting => "A pale horse with a mane of weed stands in the shallows of a loch at dusk."
     :arriving => "The kelpie is wading ashore."
-    :working | :on_trial(_, _) => "The kelpie is {meters} meters to your {side}, {kelpie.behavior.doing}."
+    :working => "The kelpie is {meters} meters to your {side}, {kelpie.behavior.doing}."
+    :on_trial(step, _) =>
+      "The kelpie is {meters} meters to your {side}, {coaching.doing(step, evening)}. "
+        + "The next mark is to your {coaching.side_of(step.mark(kelpie, evening.player), evening)}."
     :shifted(trial, _) => "The kelpie has become {trial.shape}."
     :bolting | :leaving => "The kelpie is going into the loch."
     :sidling(_) => "The kelpie is sidling up to you."
@@ -31,12 +35,19 @@ pub fn score(lesson: Lesson) -> Text {
   if lesson.gain == 0 { "It knows that by heart" } else { "{lesson.behavior.title} +{lesson.gain}" }
 }
 
-// What to do at this very moment.
+// What to do at this very moment, after the reason if a trial has just failed.
 pub fn advice(evening: Evening) -> Text {
+  reason = coaching.fresh_failure(evening) else return next_move(evening)
+  "{reason} {next_move(evening)}"
+}
+
+fn next_move(evening: Evening) -> Text {
   match evening.phase {
     :arriving => "Here it comes. Walk with the arrow keys, or press and hold on the beach."
     :bolting => "That was too much. A fright costs you its trust."
     :working => working_advice(evening)
+    :on_trial(step, _) => coaching.advice(step, evening)
+    :shifted(trial, ms) => coaching.praise(trial, ms)
     else => "The light has gone, and the loch is calling it home."
   }
 }

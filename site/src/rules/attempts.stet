@@ -56,6 +56,7 @@ pub fn start(edit evening: Evening, trial: Trial) {
   if not obstacles(evening, trial).is_empty() { return }
   evening.kelpie.settle(evening.player)
   evening.tension = Tension { pressure: evening.tension.pressure }
+  evening.failure = none
   evening.phase = :on_trial(Step.first(trial, evening.kelpie), 0)
 }
 

@@ -3,6 +3,7 @@
 import ./vector { Vector, xy }
 
 pub const half_length = 11.0
+pub const waters_edge = 0.3
 pub const depth = 4.0
 
 // Neither the player nor the kelpie walks nearer than this to the middle of the other.
@@ -10,7 +11,7 @@ const elbow_room = 1.8
 
 // The nearest place to `point` where the player can stand.
 pub fn on_beach(point: Vector) -> Vector {
-  xy(point.x.clamp(-half_length, half_length), point.y.clamp(0.3, depth))
+  xy(point.x.clamp(-half_length, half_length), point.y.clamp(waters_edge, depth))
 }
 
 // The kelpie is large, so it keeps further from the edges.
