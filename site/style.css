@@ -92,6 +92,11 @@ button kbd { padding: 0 0.3em; font-size: 0.7rem; color: inherit; background: no
   .buttons button { padding-inline: 0.6rem }
 }
 
+/* A second row of buttons would cover the strip of beach that a finger presses to walk inland. */
+@media (max-width: 400px) {
+  .dock .buttons button { padding-inline: 0.4rem }
+}
+
 @media (max-height: 500px) {
   .dock { bottom: 0.3rem; gap: 0.35rem; padding: 0.4rem 0.75rem }
   .dock button { min-height: 1.9rem; padding-block: 0 }

@@ -7,25 +7,32 @@ import ./game
 import ./hud
 import ./invitation
 import ./notebook { Notebook }
+import ./rules/attempts
+import ./rules/bond { Bond }
 import ./rules/evening { Evening }
 import ./rules/habits { Habits }
 import ./rules/offer { Offer }
 import ./rules/rides
 import ./sound
 import ./stage { Stage }
+import ./trial_list { TrialList }
 
-// No handler teaches the kelpie or makes up its mind, except by letting a moment pass.
+// No handler teaches the kelpie, passes a trial or makes up its mind, except by letting a moment pass.
 claim never uses Habits.reinforce except [Evening.advance]
+claim never uses Bond.pass except [Evening.advance]
 claim never uses Offer.decide except [Evening.advance]
 
 // Nor does one take a step of the evening out of turn.
 claim never uses Evening.break_off except [Evening.advance]
 claim never uses rides.sidle except [Evening.advance]
 claim never uses rides.ride except [Evening.advance]
+claim never uses attempts.judge except [Evening.advance]
 claim never uses Evening.resume_work except [Evening.advance, rides.carry_on]
 
 fn press_key(event: KeyEvent) {
-  if game.is_afoot { controls.press_key(event) } else { invitation.press_key(event) }
+  if not game.is_afoot { return invitation.press_key(event) }
+  controls.press_key(event)
+  trial_list.press_key(event)
 }
 
 view Page() {
@@ -44,6 +51,7 @@ view Page() {
     }
     <Tools/>
     if notebook.is_open { <Notebook/> }
+    if trial_list.is_open { <TrialList/> }
     <dialog.ConfirmDialog/>
   </main>
 }

@@ -1,9 +1,9 @@
 // What the page says about the trials.
-import ./rules/attempts { Failure }
+import ./rules/attempts { Failure, Obstacle, asking_range, middle_range }
 import ./rules/evening { Evening }
 import ./rules/shore
 import ./rules/steps { Step, following_range, retreat_gap, retreats_needed }
-import ./rules/trials { Trial }
+import ./rules/trials { Trial, opening_strength }
 import ./rules/vector { Vector }
 
 // The reason for a failure is told for this long.
@@ -11,6 +11,23 @@ const news_ms = 4000
 
 // To the nearest tenth.
 pub fn seconds(ms: Int) -> Text { "{(ms + 50) / 1000}.{(ms + 50) / 100 % 10}" }
+
+pub table request(trial: Trial) -> Str {
+  :lead  => "Look away, and lead it to a line 8 meters off. It follows while you're within 4 meters."
+  :stay  => "Go round to a mark behind it, and back to one in front, while it stands."
+  :groom => "Brush it, and get more than 3 meters away each time it tosses its head, three times."
+}
+
+pub fn missing(obstacle: Obstacle, trial: Trial, evening: Evening) -> Text {
+  match obstacle {
+    :not_open => "It opens when {trial.lesson.title} reaches {opening_strength}."
+    :not_at_work => "The kelpie has to be ashore, and at work."
+    :afraid => "It's afraid, so ease off first."
+    :too_far => "Come within {asking_range} meters of it."
+    :off_middle => "Bring it {if evening.kelpie.position.x < 0.0 { "right" } else { "left" }}, "
+      + "to within {middle_range} meters of the beach's middle."
+  }
+}
 
 // Which way along the beach `place` lies from the player.
 pub fn side_of(place: Vector, evening: Evening) -> Str {

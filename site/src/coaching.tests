@@ -137,3 +137,10 @@ test "the dark is given as a reason, and trying again ends the news" {
 }
 
 expect [0, 9000, 9049, 9050, 12_960].map(seconds) == ["0.0", "9.0", "9.0", "9.1", "13.0"]
+
+test "a kelpie that's too far along the beach has to be brought toward the middle" {
+  (x, side) = each((-7.5, "right"), (7.5, "left"))
+  evening = Evening { ..Evening.begin(Bond {}, 1), kelpie: Kelpie { position: xy(x, 2.0) } }
+  expect missing(:off_middle, :stay, evening)
+    == "Bring it {side}, to within 7 meters of the beach's middle."
+}

@@ -1,17 +1,13 @@
 import test_tabs { BrowserTab, css, wait }
-import ./helpers { go_to_shore, open_game, scene }
+import ./helpers { go_to_shore, meters_apart, open_game }
 
 with test_tabs
 
 fn on_shore() -> BrowserTab {
   tab = open_game()
   go_to_shore(tab)
-  expect meters(tab) == 7
+  expect meters_apart(tab) == 7
   tab
-}
-
-fn meters(tab: BrowserTab) -> Int {
-  scene(tab).words().list()[3].to_int() else panic("The scene gives no distance.")
 }
 
 fn is_pressed(tab: BrowserTab, button: Str) -> Bool {
@@ -24,7 +20,7 @@ test "the keys walk at the chosen pace" {
   tab.press(pace_key)
   tab.key_down(key)
   wait(1s)
-  expect meters(tab) == distance
+  expect meters_apart(tab) == distance
 }
 
 test "a held finger walks, until the touch is interrupted" {
@@ -34,7 +30,7 @@ test "a held finger walks, until the touch is interrupted" {
   wait(500ms)
   tab.cancel_touch()
   wait(750ms)
-  expect meters(tab) == 6
+  expect meters_apart(tab) == 6
 }
 
 test "Space switches the gaze once a press, even after a click on another button" {
@@ -60,7 +56,7 @@ test "the mouse walks only while its button is down" {
   tab.pointer_up()
   tab.point_at(css("#stage"), 620.0, 400.0)
   wait(750ms)
-  expect meters(tab) == 6
+  expect meters_apart(tab) == 6
 }
 
 test "leaving the window lets go of a held key" {
@@ -70,7 +66,7 @@ test "leaving the window lets go of a held key" {
   tab.hide()
   tab.show()
   wait(1s)
-  expect meters(tab) == 7
+  expect meters_apart(tab) == 7
 }
 
 test "one thumb can tap Look while the other is walking" {
@@ -114,5 +110,5 @@ test "of two fingers on the beach, whichever stays down goes on walking" {
   tab.finger_down(css("#stage"), 5.0, 400.0, finger: 2)
   tab.finger_up(finger: lifted)
   wait(1s)
-  expect meters(tab) == distance
+  expect meters_apart(tab) == distance
 }

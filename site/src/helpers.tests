@@ -54,3 +54,17 @@ pub fn teach_an_approach(tab: BrowserTab) {
   tab.press("space")
   wait(250ms)
 }
+
+pub const schooled_save =
+  `{"evenings":5,"trust":60,"habits":{"approach":100,"stand":100,"accept_brush":100,"shy":0,"rear":0}}`
+
+pub fn meters_apart(tab: BrowserTab) -> Int {
+  scene(tab).words().list()[3].to_int() else panic("The scene gives no distance.")
+}
+
+// Walks right until the kelpie is near enough to be asked for a trial.
+pub fn walk_up(tab: BrowserTab) {
+  tab.key_down("right")
+  expect becomes_true(10s, () => meters_apart(tab) <= 3)
+  tab.key_up("right")
+}

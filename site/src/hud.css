@@ -18,7 +18,11 @@ p.unsaved { color: var(--rust) }
 
 .advice { font: 1.15rem / 1.3 var(--font-heading) }
 
-.gauge { position: relative; display: flex; font-size: 0.68rem; line-height: 1.25rem; letter-spacing: 0.06em; text-transform: uppercase }
+.meters { display: grid; grid-template-columns: 1fr 7.25rem; align-items: center; gap: 0.6rem; min-height: 2rem; user-select: none }
+.attention { display: grid; gap: 0.15rem; font-size: 0.85rem; font-weight: 600; line-height: 1.2; font-variant-numeric: tabular-nums; white-space: nowrap }
+.attention .fill { transition: none }
+
+.gauge { position: relative; display: flex; min-width: 0; font-size: 0.68rem; line-height: 1.25rem; letter-spacing: 0.06em; text-transform: uppercase }
 .gauge span { white-space: nowrap; transition: background-color 0.15s }
 .gauge span:nth-child(1) { background: #232c48; border-radius: 10px 0 0 10px }
 .gauge span:nth-child(2) { background: #4a4030 }
@@ -32,11 +36,18 @@ p.unsaved { color: var(--rust) }
   .advice { display: grid; align-items: center; min-height: 2.6em; font-size: 1.05rem }
 }
 
+@media (max-width: 400px) {
+  .meters { grid-template-columns: 1fr 6.25rem }
+  .attention { font-size: 0.78rem }
+  .gauge { font-size: 0.6rem; letter-spacing: 0 }
+}
+
 @media (max-height: 500px) {
   .progress { top: 0.4rem; left: 0.4rem; width: 15.5rem; padding: 0.3rem 0.6rem; font-size: 0.65rem; line-height: 1.2 }
   .progress h2 { font-size: 0.9rem }
   .progress dl { margin: 0.1rem 0 }
-  .advice { min-height: 0; font-size: 0.95rem }
+  .advice { min-height: 0; font-size: 0.95rem; line-height: 1.15 }
+  .meters { min-height: 1.9rem }
 }
 
 @media (max-height: 440px) {

@@ -1,5 +1,6 @@
 // The figures that are shown during an evening.
 import icons { Icon }
+import ./coaching
 import ./controls
 import ./game
 import ./narration
@@ -8,6 +9,8 @@ import ./rules/evening { daylight_ms }
 import ./rules/habits { Behavior, learned_strength }
 import ./rules/play
 import ./rules/pressure { noticed_pressure }
+import ./rules/trials { Trial }
+import ./trial_list
 
 // A figure out of a hundred, with a notch at its goal if it has one.
 pub view Bar(label: Str, amount: Int, goal: Int? = none) {
@@ -86,10 +89,29 @@ view Gauge() {
   </div>
 }
 
+view Attention(trial: Trial, spent_ms: Int) {
+  live allowed_ms = trial.attention_ms(game.tonight.bond.habits)
+  live left_ms = @allowed_ms - spent_ms
+
+  <div class="attention" class.vice={@left_ms < 3000} role="timer">
+    "Attention {coaching.seconds(@left_ms)} s"
+    <span class="track">
+      <span class="fill" style.width="{100.0 * F64(@left_ms) / F64(@allowed_ms)}%"></span>
+    </span>
+  </div>
+}
+
 pub view Dock() {
   <section class="dock panel" aria-label="Controls">
     <p class="advice" role="status">{narration.advice(game.tonight)}</p>
-    <Gauge/>
+    <div class="meters">
+      <Gauge/>
+      if game.tonight.phase is :on_trial(step, spent_ms) {
+        <Attention trial={step.trial()} spent_ms={spent_ms}/>
+      } else {
+        <trial_list.Opener/>
+      }
+    </div>
     <controls.Buttons/>
   </section>
 }

@@ -12,6 +12,7 @@ import ./rules/bond { Bond, crossing_trust }
 import ./rules/habits { Behavior, learned_strength }
 import ./rules/play
 import ./rules/signs { Part, Sign }
+import ./trial_list
 
 table Chapter | title: Str {
   method      | "How to play"
@@ -82,6 +83,7 @@ view Method() {
     <div>
       <p>"Walk with the arrow keys or W, A, S and D, or press and hold on the beach."</p>
       <shortcuts.Sheet commands={controls.beach_commands}/>
+      <shortcuts.Sheet commands={trial_list.commands}/>
       <shortcuts.Sheet commands={invitation.answers}/>
       <p>"You'll bring the brush once it has learned to stand."</p>
     </div>

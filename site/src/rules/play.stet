@@ -2,11 +2,13 @@
 // change it, so these functions are all that the page can do to either. None takes a bond, an offer
 // or an evening, or the page could pass one that it had made up.
 import storage
+import ./attempts
 import ./bond { Bond }
 import ./evening { Evening }
 import ./habits { Behavior }
 import ./player { Intent, longest_moment_ms }
 import ./rides
+import ./trials { Trial }
 
 // There's only one kelpie, so if another tab plays with it, this one goes back to the title.
 live saved = storage.slot("kelpie", Bond {}, shows_notice: false, on.outside_change: leave_shore())
@@ -56,6 +58,8 @@ pub fn advance(intent: Intent, ms: Int) {
     _ = @tonight.advance(intent, min(longest_moment_ms, ms - played))
   }
 }
+
+pub fn start_trial(trial: Trial) { attempts.start(edit @tonight, trial) }
 
 pub fn answer(is_accepted: Bool) { rides.answer(edit @tonight, is_accepted) }
 

@@ -1,0 +1,87 @@
+// The list from which a trial is started. The evening waits while it's open.
+import icons { Icon }
+import widgets/dialog
+import widgets/shortcuts { Command }
+import ./coaching
+import ./controls
+import ./game
+import ./rules/attempts
+import ./rules/play
+import ./rules/trials { Trial }
+
+pub const commands: List<Command<Bool>> = [
+  Command { id: true, label: "Ask for a trial", keys: "t" },
+]
+
+pub var is_open = false
+var listener = shortcuts.Listener()
+
+fn open() {
+  if game.tonight.phase is :on_trial(_, _) { return }
+
+  // A key that's let go inside the dialog may never be reported.
+  controls.let_go()
+  @is_open = true
+}
+
+pub fn press_key(event: KeyEvent) {
+  if @listener.press(event, commands) is not none and not event.repeat { open() }
+}
+
+fn start(trial: Trial) {
+  play.start_trial(trial)
+  @is_open = false
+}
+
+pub view Opener() {
+  <button
+    aria-label="Trial"
+    aria-haspopup="dialog"
+    on.click={open()}
+    on.pointerdown={if controls.is_second_finger(event) { open() }}
+  >
+    <Icon name={icons.flag}/>
+    "Trial" <kbd>"T"</kbd>
+  </button>
+}
+
+pub view TrialList() {
+  <dialog.Dialog class="trial-list" aria-label="Trials" on.close={@is_open = false}>
+    <header>
+      <h2>"Three trials"</h2>
+      <button class="icon" aria-label="Close" on.click={@is_open = false}>
+        <Icon name={icons.x}/>
+      </button>
+    </header>
+    <ul>
+      for trial in Trial.all { <Entry trial={trial}/> }
+    </ul>
+  </dialog.Dialog>
+}
+
+view Entry(trial: Trial) {
+  live bond = game.tonight.bond
+  live obstacles = attempts.obstacles(game.tonight, trial)
+  live best = @bond.best_times.ms(trial).map(ms => "Best: {coaching.seconds(ms)} s")
+
+  <li>
+    <h3>{trial.title}</h3>
+    <button
+      class="primary"
+      aria-label="Start {trial.title}"
+      disabled={not @obstacles.is_empty()}
+      on.click={start(trial)}
+    >
+      "Start"
+    </button>
+    <p class="times">
+      "Allowed: {F64(trial.attention_ms(@bond.habits)) / 1000.0} s · {@best else "Not yet passed"}"
+    </p>
+    <p>{coaching.request(trial)}</p>
+    if not @obstacles.is_empty() {
+      <p class="missing">
+        {@obstacles.map(obstacle => coaching.missing(obstacle, trial, game.tonight)).join(" ")}
+      </p>
+    }
+  </li>
+}
