@@ -17,7 +17,8 @@ import ./sound
 import ./stage { Stage }
 import ./trial_list { TrialList }
 
-// No handler teaches the kelpie, passes a trial or makes up its mind, except by letting a moment pass.
+// No handler teaches the kelpie, passes a trial or makes up its mind, except by letting a moment
+// pass.
 claim never uses Habits.reinforce except [Evening.advance]
 claim never uses Bond.pass except [Evening.advance]
 claim never uses Offer.decide except [Evening.advance]

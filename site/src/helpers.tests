@@ -55,8 +55,7 @@ pub fn teach_an_approach(tab: BrowserTab) {
   wait(250ms)
 }
 
-pub const schooled_save =
-  `{"evenings":5,"trust":60,"habits":{"approach":100,"stand":100,"accept_brush":100,"shy":0,"rear":0}}`
+pub const schooled_save = `{"evenings":5,"trust":60,"habits":{"approach":100,"stand":100,"accept_brush":100,"shy":0,"rear":0}}`
 
 pub fn meters_apart(tab: BrowserTab) -> Int {
   scene(tab).words().list()[3].to_int() else panic("The scene gives no distance.")

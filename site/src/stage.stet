@@ -60,7 +60,10 @@ fn animate(canvas: HTMLCanvasElement) {
     // A hidden tab gets no frames, so a long gap counts as a short one.
     ms = (now.floor() - last_frame.floor()).to_int_clamped(0, 250)
     last_frame = now
-    if not (notebook.is_open or trial_list.is_open) { play.advance(controls.intent(@picture.camera), ms) }
+    if not (notebook.is_open or trial_list.is_open) {
+      play.advance(controls.intent(@picture.camera), ms)
+    }
+
     @picture.follow(game.tonight, window_size(), overlay(), progress_corner(), F64(ms) / 1000.0)
     density = fit(canvas, window_size())
     pen.set_transform(density, 0, 0, density, 0, 0)

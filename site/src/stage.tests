@@ -1,13 +1,15 @@
 // These read the canvas back, since the player goes by what's drawn.
-import test_tabs { BoundingBox, BrowserTab, TestColor, becomes_true, css, wait }
+import test_tabs { BoundingBox, BrowserTab, TestColor, becomes_true, css, role, wait }
 import ./helpers {
-  advice, await_offer, go_to_shore, is_warning, open_game, press_on_it, progress, signs_shown,
+  advice, await_offer, go_to_shore, is_warning, meters_apart, open_game, press_on_it, progress,
+  scene, schooled_save, signs_shown,
 }
 import ./onlooker { Onlooker, is_coat, is_weed }
 import ./rules/bond { Bond }
 import ./rules/evening { Evening }
 import ./rules/offer { Offer }
 import ./rules/signs { Sign }
+import ./rules/vector { Vector, xy }
 
 with test_tabs
 
@@ -239,4 +241,119 @@ test "all twelve signs are in plain sight when it faces left" {
 test "all twelve signs are in plain sight when it faces right" {
   set_time_limit(10m)
   read_every_sign("right", 1.0)
+}
+
+const gold = TestColor { r: 255, g: 210, b: 63, a: 255 }
+
+// In a window 320 pixels high, this is the row that the nearer of the two stands on.
+const feet_row = 160.0
+
+// Someone with one finger, who goes by the advice and by what's drawn between the panels.
+data Toucher { tab: BrowserTab, width: F64, is_touching: Bool = false }
+
+fn Toucher.touch(edit self, x: F64, y: F64) {
+  if @is_touching { return @tab.finger_move(css("#stage"), x, y) }
+  expect y < @tab.bounding_box(css(".dock")).y
+  @tab.finger_down(css("#stage"), x, y)
+  @is_touching = true
+}
+
+fn Toucher.lift(edit self) {
+  if @is_touching { @tab.finger_up() }
+  @is_touching = false
+}
+
+fn Toucher.edge(self, is_left: Bool) -> F64 {
+  if is_left { 4.0 } else { @width - 4.0 }
+}
+
+// The outermost pixel of the next mark or its arrow, on the side where the page says that it lies.
+fn Toucher.find_mark(self) -> Vector {
+  is_left = scene(@tab).ends_with("left.")
+  bottom = @tab.bounding_box(css(".dock")).y.to_int_clamped()
+  for inset in 8..@width.to_int_clamped() by 12 {
+    x = if is_left { inset } else { @width.to_int_clamped() - inset }
+    for y in reverse 100..bottom by 3 {
+      if color_at(@tab, x, y) == gold { return xy(F64(x), F64(y)) }
+    }
+  }
+
+  panic("Neither the mark nor its arrow is in sight.")
+}
+
+fn Toucher.obey(edit self, words: Str) {
+  is_mark_left = scene(@tab).ends_with("left.")
+  is_kelpie_left = scene(@tab).contains("to your left,")
+  if words.starts_with("Hold out the brush") {
+    @lift()
+    @tab.tap("Brush")
+  } else if words.starts_with("Keep brushing") {
+    @lift()
+  } else if words.starts_with("Come closer") {
+    @touch(@edge(is_kelpie_left), feet_row)
+  } else if words.starts_with("It tosses") {
+    @touch(@edge(not is_kelpie_left), feet_row)
+  } else if words.starts_with("Lead it") {
+    if meters_apart(@tab) > 3 { @lift() } else { @touch(@edge(words.contains("left")), feet_row) }
+  } else if is_mark_left == is_kelpie_left {
+    expect words.contains("landward")
+    @touch(if is_kelpie_left { 0.4 * @width } else { 0.6 * @width }, feet_row + 25.0)
+  } else {
+    mark = @find_mark()
+    @touch(mark.x, mark.y)
+  }
+}
+
+fn pass_by_touch(trial: Str, shape: Str) {
+  width = each(320, 640)
+  tab = open_game()
+  tab.resize(width, 320)
+  tab.store(:local, "kelpie", schooled_save)
+  tab.tap("Go down to the shore")
+  expect becomes_true(10s, () => scene(tab).contains("meters"))
+  var player = Toucher { tab, width: F64(width) }
+  player.touch(player.edge(false), feet_row)
+  expect becomes_true(10s, () => meters_apart(tab) <= 3)
+  player.lift()
+  tab.tap("Trial")
+
+  // A tap that came at once, and in the same place, would be taken for a double one.
+  wait(500ms)
+  tab.tap("Start {trial}")
+
+  var glances = 0, last_words = ""
+  loop {
+    wait(500ms)
+    if not scene(tab).contains("next mark") { break }
+    timer = tab.bounding_box(role(:timer))
+    expect timer.x + timer.width <= player.width and timer.y + timer.height <= 320.0
+    expect not tab.overflows_horizontally(css(".dock"))
+    words = advice(tab)
+    if words != last_words or glances % 8 == 0 {
+      expect_heads_below_panel(tab)
+      if trial != "Groom" or words.starts_with("It tosses") { _ = player.find_mark() }
+    }
+
+    player.obey(words)
+    last_words = words
+    glances += 1
+  }
+
+  expect scene(tab) == "The kelpie has become {shape}." and progress(tab) == ["65"]
+  expect_heads_below_panel(tab)
+}
+
+test "in the smallest windows, Lead is started and passed by touch, with its line or an arrow in sight" {
+  set_time_limit(5m)
+  pass_by_touch("Lead", "an otter")
+}
+
+test "in the smallest windows, Stay is started and passed by touch, with its next mark in sight" {
+  set_time_limit(5m)
+  pass_by_touch("Stay", "a heron")
+}
+
+test "in the smallest windows, Groom is started and passed by touch, with each toss in sight" {
+  set_time_limit(5m)
+  pass_by_touch("Groom", "a seal")
 }

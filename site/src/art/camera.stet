@@ -74,12 +74,24 @@ fn offer_shot(evening: Evening, window: Vector, overlay: Overlay) -> Camera {
   Camera { focus, zoom, window }
 }
 
+const mark_room = 420.0
+
 // Frames the player and the kelpie, showing at least `height` centimeters. Their feet are at
 // `ground`, as a share of the way down the window, which leaves room for the panel below them.
 fn two_shot(evening: Evening, window: Vector, height: F64, ground: F64) -> Camera {
   kelpie = on_stage(evening.kelpie.position)
   player = on_stage(evening.player.position)
-  (left, right) = (min(kelpie.x - 230.0, player.x - 90.0), max(kelpie.x + 230.0, player.x + 90.0))
+  var left = min(kelpie.x - 230.0, player.x - 90.0), right = max(kelpie.x + 230.0, player.x + 90.0)
+
+  // A trial needs room on the side of its next mark, for the mark and for a finger to walk toward.
+  if evening.phase is :on_trial(step, _) {
+    if step.mark(evening.kelpie, evening.player).x < evening.kelpie.position.x {
+      left = min(left, kelpie.x - mark_room)
+    } else {
+      right = max(right, kelpie.x + mark_room)
+    }
+  }
+
   zoom = min(window.x / (right - left), window.y / (height + 0.4 * (kelpie - player).length()))
 
   // The camera lags, so it aims ahead of a gallop.

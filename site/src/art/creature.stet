@@ -5,7 +5,7 @@ import ../rules/vector { xy }
 import ./camera
 import ./horse
 import ./paint { Pen, rgb }
-import ./pose { Pose }
+import ./pose { Pose, toss }
 import ./skeleton { Skeleton }
 import ./water
 
@@ -13,7 +13,8 @@ pub data Creature { bones: Skeleton = Skeleton { pose: Pose {} }, facing: F64 = 
 
 fn pose_in(evening: Evening) -> Pose {
   pose = match evening.phase {
-    :working => Pose.doing(evening.kelpie.behavior)
+    :on_trial(:retreat(_, _), _) => toss
+    :working | :on_trial(_, _) => Pose.doing(evening.kelpie.behavior)
     :offering(offer) => Pose.offering(offer.signs())
     :judged(verdict) if verdict.outcome is :saw_through | :snubbed =>
       Pose.offering(verdict.offer.signs())

@@ -25,6 +25,7 @@ pub data Pose {
   walking: F64 = 0.0,
   galloping: F64 = 0.0,
   drowsy: F64 = 0.0,
+  tossing: F64 = 0.0,
 }
 
 pub Pose is vector
@@ -63,6 +64,9 @@ pub fn Pose.doing(behavior: Behavior) -> Pose {
     }
   }
 }
+
+// It flings its nose in the air, and shakes its head.
+pub const toss = Pose { neck: 1.25, face: -0.15, ears: -0.8, tail_root: 1.4, tossing: 1.0 }
 
 // Every offer begins from the same bow. Only the signs change it, and each changes its own part.
 pub fn Pose.offering(signs: [Sign]) -> Pose {

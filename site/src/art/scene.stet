@@ -8,6 +8,7 @@ import ./camera { Camera, Overlay }
 import ./creature { Creature }
 import ./cues { Clearing }
 import ./figure { Figure }
+import ./marks
 import ./paint { Pen }
 
 pub data Scene {
@@ -54,6 +55,7 @@ pub fn Scene.draw(self, pen: Pen, evening: Evening, clearing: Clearing) {
   backdrop.draw(pen, @camera, @darkness, @aurora, @time)
   @camera.aim(pen)
   @on_beach(pen, () => beach.draw(pen, @camera, @darkness, @time))
+  marks.draw(pen, evening, @camera.zoom)
   @draw_layers(pen, evening)
   pen.restore()
   cues.draw(pen, @camera, evening, clearing)

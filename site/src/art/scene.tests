@@ -1,8 +1,10 @@
+import ../rules/attempts
 import ../rules/bond { Bond }
 import ../rules/habits { Habits }
 import ../rules/pressure { Pace }
 import ../rules/player { Intent }
 import ../rules/rides
+import ../rules/trials { Trial }
 import ../rules/vector { xy }
 
 type Way = Int where -1 <= it <= 1
@@ -35,15 +37,18 @@ fn pixel_at(scene: Scene, place: Vector, point: Vector) -> Vector {
   scene.camera.pixel_of(camera.on_stage(place) + point * camera.size_at(place))
 }
 
+// The panel's bottom right corner at its largest, when it tells of a failed save.
+fn largest_panel(window: Vector) -> Vector {
+  if window.y <= 500.0 { xy(255.0, 131.0) } else { xy(332.0, 220.0) }
+}
+
 test "wherever the two go, in any window, neither head is behind the progress panel in any frame" (
   seed: u16,
   habits: Habits,
   walks: Walks,
 ) {
   window = xy(each(320.0, 640.0, 800.0, 1280.0, 2560.0), each(320.0, 441.0, 501.0, 720.0, 1440.0))
-
-  // This is the panel's bottom right corner at its largest, when it tells of a failed save.
-  panel = if window.y <= 500.0 { xy(255.0, 131.0) } else { xy(332.0, 220.0) }
+  panel = largest_panel(window)
   var evening = Evening.begin(Bond { trust: 60, habits }, seed), scene = Scene(evening, window)
   for walk in walks {
     direction = xy(F64(walk.along), F64(walk.inland))
@@ -55,6 +60,30 @@ test "wherever the two go, in any window, neither head is behind the progress pa
       scene.follow(evening, window, none, if has_panel { some(panel) } else { none }, 0.05)
       expect not has_panel
         or heads(scene, evening).all(head => head.x > panel.x or head.y > panel.y)
+    }
+  }
+}
+
+test "through any trial and its shape, in any window, neither head is behind the progress panel" (
+  walks: Walks,
+  is_tossing: Bool,
+) {
+  window = xy(each(320.0, 640.0, 1280.0), each(320.0, 501.0, 720.0))
+  panel = largest_panel(window)
+  habits = Habits { approach: 100, stand: 100, accept_brush: 100 }
+  var evening = Evening { ..Evening.begin(Bond { trust: 100, habits }, 1), phase: :working }
+  evening.kelpie.position = xy(-1.2, each(0.6, 2.0, 3.7))
+  evening.player.position.y = evening.kelpie.position.y
+  attempts.start(edit evening, each(Trial.all))
+  if is_tossing { evening.phase = :on_trial(:retreat(2, 0), 0) }
+  var scene = Scene(evening, window)
+  for walk in walks {
+    direction = xy(F64(walk.along), F64(walk.inland))
+    for _ in 0..walk.frames {
+      if evening.phase is not (:on_trial(_, _) | :shifted(_, _)) { return }
+      _ = evening.advance(Intent { direction, pace: walk.pace, holds_brush: true }, 50)
+      scene.follow(evening, window, none, panel, 0.05)
+      expect heads(scene, evening).all(head => head.x > panel.x or head.y > panel.y)
     }
   }
 }

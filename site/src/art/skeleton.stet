@@ -42,7 +42,8 @@ pub fn Skeleton.seat(self) -> Vector { @body(xy(0.0, -146.0)) }
 // The top of the head, between the ears.
 pub fn Skeleton.poll(self) -> Vector {
   nod = 0.02 * (@time * 1.1).sin() + 0.04 * @pose.walking * (2.0 * @stride * tau).sin()
-  @body(xy(50.0, -134.0)) + xy(86.0, 0.0).turned(nod - @pose.neck)
+  shake = 0.16 * @pose.tossing * (@time * 15.0).sin()
+  @body(xy(50.0, -134.0)) + xy(86.0, 0.0).turned(nod + shake - @pose.neck)
 }
 
 // A point on the top of the neck, from 0 at the withers to 1 at the poll.

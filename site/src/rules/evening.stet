@@ -206,7 +206,8 @@ pub fn Evening.advance(edit self, intent: Intent, ms: Int) -> Lesson? {
   }
 
   // The player gets time to teach, since only a fright, the dark or an offer stops the work.
-  claim @elapsed_ms == old @elapsed_ms + (if old @phase == :working or is_on_trial { ms } else { 0 })
+  claim @elapsed_ms
+    == old @elapsed_ms + (if old @phase == :working or is_on_trial { ms } else { 0 })
   claim if old @phase == :working {
     match @phase {
       :working => @alarm < bolting_alarm
@@ -245,8 +246,8 @@ pub fn Evening.advance(edit self, intent: Intent, ms: Int) -> Lesson? {
   // No trial changes a habit, and nor does the shape that follows one.
   claim if old @phase is :on_trial(_, _) | :shifted(_, _) { @bond.habits == before }
 
-  // A trial is passed, or goes on, exactly when the kelpie is unafraid, there's still light, and its
-  // attention lasts. Otherwise it has failed, which costs only light unless the kelpie bolts.
+  // A trial is passed, or goes on, exactly when the kelpie is unafraid, there's still light, and
+  // its attention lasts. Otherwise it has failed, which costs only light unless the kelpie bolts.
   claim if old @phase is :on_trial(step, earlier_ms) {
     spec spent_ms = earlier_ms + ms
     spec allowed_ms = step.trial().attention_ms(before)
@@ -366,11 +367,7 @@ fn Evening.undergo(edit self, step: Step, spent_ms: Int, intent: Intent, ms: Int
   step.guide(edit @kelpie, @player, seconds)
   @bear(@tension.pressure, ms)
   attempts.judge(edit self, step, spent_ms + ms, ms)
-  if @alarm >= bolting_alarm {
-    @bolt()
-  } else if @elapsed_ms >= daylight_ms {
-    @break_off(:leaving)
-  }
+  if @alarm >= bolting_alarm { @bolt() } else if @elapsed_ms >= daylight_ms { @break_off(:leaving) }
 }
 
 // The alarm rises or ebbs, and the light fades.

@@ -6,7 +6,7 @@ import ./trials { Trial }
 import ./vector { Vector, xy }
 
 // Lengths are in meters.
-const lead_length = 8.0
+pub const lead_length = 8.0
 pub const following_range = 4.0
 const following_gap = 2.0
 const following_speed = 1.0
