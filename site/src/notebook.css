@@ -13,3 +13,7 @@ ol li { margin-block: 0.75rem }
 
 .unknown { --tone: var(--hairline) }
 .unknown span { display: grid; place-items: center; color: var(--mist); background: none; font: 2rem var(--font-heading) }
+
+@media (max-width: 400px) {
+  .notebook { padding-inline: 0.75rem }
+}

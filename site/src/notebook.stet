@@ -7,16 +7,18 @@ import ./controls
 import ./game
 import ./hud { Bar }
 import ./invitation
-import ./portrait { Portrait }
+import ./portrait { Portrait, ShapePortrait }
 import ./rules/bond { Bond, crossing_trust }
 import ./rules/habits { Behavior, learned_strength }
 import ./rules/play
 import ./rules/signs { Part, Sign }
+import ./rules/trials { BestTimes, Trial }
 import ./trial_list
 
 table Chapter | title: Str {
   method      | "How to play"
   signs       | "Signs"
+  shapes      | "Shapes"
   habits      | "Habits"
 }
 
@@ -51,6 +53,7 @@ pub view Notebook() {
       match @chapter {
         :method => <Method/>
         :signs => <KnownSigns known={game.tonight.bond.known_signs}/>
+        :shapes => <KnownShapes best_times={game.tonight.bond.best_times}/>
         :habits => <Record bond={game.tonight.bond}/>
       }
     </tabs.Panel>
@@ -112,6 +115,21 @@ view KnownSigns(known: [Sign]) {
   </div>
 }
 
+view KnownShapes(best_times: BestTimes) {
+  <p>"For each trial that you pass, it shows you another of its shapes."</p>
+  <ul class="signs">
+    for trial in Trial.all {
+      if best_times.ms(trial) is some(best_ms) {
+        <ShapePortrait trial={trial} best_ms={best_ms}/>
+      } else {
+        <li class="sign unknown">
+          <span aria-hidden="true">"?"</span><p>"{trial.title}: not yet passed"</p>
+        </li>
+      }
+    }
+  </ul>
+}
+
 view Record(bond: Bond) {
   <div class="two-pages">
     <dl class="strengths">
@@ -138,7 +156,7 @@ view Record(bond: Bond) {
 action start_over() {
   skip if running
 
-  detail = "You'll lose its trust, everything it has learned, and your notes."
+  detail = "You'll lose its trust, everything it has learned, your trials and your notes."
   if await dialog.confirm(
     "Start over with a wild kelpie?",
     detail: detail,

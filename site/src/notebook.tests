@@ -1,10 +1,11 @@
 import test_tabs { BrowserTab, css, role, wait }
 import ./helpers { go_to_shore, open_game, scene }
+import ./onlooker { is_coat }
 
 with test_tabs
 
 const saved_game = `{"evenings":4,"trust":41,"offers":7,"offers_read_right":5,"soakings":1,`
-  + `"known_signs":["tail_loose","ears_pinned"],`
+  + `"known_signs":["tail_loose","ears_pinned"],"best_times":{"lead":9020,"groom":12460},`
   + `"habits":{"approach":81,"stand":62,"accept_brush":15,"graze":33,"shy":24,"rear":12}}`
 
 fn open_at(title: Str) -> BrowserTab {
@@ -20,6 +21,16 @@ test "the notebook explains only the signs that have been seen" {
   expect tab.texts(css(".sign h3")) == ["Ears pinned", "Tail loose"]
   expect tab.texts(css(".sign small")) == ["Warning", "Good sign"]
   expect tab.count(css(".unknown")) == 10 and tab.screen().contains("noted 2 of its 12 signs")
+}
+
+test "the notebook pictures only the shapes that have been seen, with their best times" {
+  tab = open_at("Shapes")
+  expect tab.texts(css(".sign h3")) == ["It became an otter", "It became a seal"]
+  expect tab.texts(css(".sign p"))
+    == ["Best time: 9.0 seconds", "Stay: not yet passed", "Best time: 12.5 seconds"]
+  expect is_coat(tab.color_at(css(".sign:first-child canvas"), 48.0, 47.0))
+  tab.resize(320, 320)
+  expect not tab.overflows_horizontally(css(".notebook"))
 }
 
 test "the notebook has every habit, and the tally" {
@@ -40,6 +51,9 @@ test "starting over asks first, and lasts" {
   tab.click("Let it go")
   tab.reload()
   expect tab.is_visible("It will offer you a ride. Look it over first.")
+  tab.click("Notebook")
+  tab.click(role(:tab, "Shapes"))
+  expect tab.count(css(".unknown")) == 3
 }
 
 test "the evening waits for the notebook, which lets go of a held key" {

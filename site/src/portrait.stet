@@ -1,9 +1,12 @@
-// A small picture of one sign, beside what it means.
+// A small picture of one sign or one shape, beside what it means.
 import browser
 import ./art/horse
 import ./art/pose { Pose }
+import ./art/shapes
 import ./art/skeleton { Skeleton }
+import ./coaching
 import ./rules/signs { Part, Sign }
+import ./rules/trials { Trial }
 import ./rules/vector { Vector, xy }
 
 const pixels = 200
@@ -46,6 +49,29 @@ pub view Portrait(sign: Sign) {
       </small>
       <h3>{sign.title}</h3>
       <p>{signs.meaning(sign)}</p>
+    </div>
+  </li>
+}
+
+fn sketch(canvas: HTMLCanvasElement, trial: Trial) {
+  pen = canvas.get_context("2d") else return
+  zoom = F64(pixels) / 300.0
+
+  // The heron is tall, and the others are long.
+  feet = if trial == :stay { xy(140.0, 265.0) } else { xy(168.0, 220.0) }
+  pen.scale(zoom, zoom)
+  pen.translate(feet.x, feet.y)
+  pen.line_cap = :round
+  shapes.draw(pen, trial, 0.0)
+}
+
+pub view ShapePortrait(trial: Trial, best_ms: Int) {
+  <li class="sign">
+    <canvas width={pixels} height={pixels} aria-hidden="true" on.mount={sketch(element, trial)}></canvas>
+    <div>
+      <small>{trial.title}</small>
+      <h3>"It became {trial.shape}"</h3>
+      <p>"Best time: {coaching.seconds(best_ms)} seconds"</p>
     </div>
   </li>
 }

@@ -6,6 +6,7 @@ import ./camera
 import ./horse
 import ./paint { Pen, rgb }
 import ./pose { Pose, toss }
+import ./shapes
 import ./skeleton { Skeleton }
 import ./water
 
@@ -64,7 +65,13 @@ pub fn Creature.draw(self, pen: Pen, evening: Evening) {
 
   water.submerge(pen, depth)
   if depth > 70.0 { @draw_fluke(pen, min(1.0, (depth - 70.0) / 50.0)) }
-  horse.draw(pen, @bones)
+  if evening.phase is :shifted(trial, _) {
+    shapes.draw(pen, trial, @bones.time)
+    water.splash(pen, F64(evening.shape_shown_ms) / 1000.0)
+  } else {
+    horse.draw(pen, @bones)
+  }
+
   pen.restore()
 }
 
