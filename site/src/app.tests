@@ -1,6 +1,6 @@
 import test_tabs { becomes_true, css, open_tab, wait }
 import ./helpers {
-  advice, await_offer, go_to_shore, is_warning, open_game, progress, scene, signs_shown,
+  advice, all_passed, await_offer, go_to_shore, is_warning, open_game, progress, scene, signs_shown,
 }
 
 with test_tabs
@@ -13,13 +13,15 @@ test "the page opens on a sunset" {
   expect sky.r > 200 and sky.r > sky.b
 }
 
-test "the last lesson and an honest offer lead across the loch" {
+test "with the trials passed, the last lesson and an honest offer lead across the loch" {
   set_time_limit(5m)
   tab = open_game()
   tab.store(
     :local,
     "kelpie",
-    `{"evenings":5,"trust":90,"habits":{"approach":90,"stand":90,"accept_brush":75}}`,
+    `{"evenings":5,"trust":90,"habits":{"approach":90,"stand":90,"accept_brush":75},`
+      + all_passed
+      + "}",
   )
   go_to_shore(tab)
   tab.click("Brush")

@@ -58,7 +58,7 @@ pub view Nightfall() {
         />
       }
     </ul>
-    if game.tonight.lessons.is_empty() and not game.tonight.bond.is_gentle() {
+    if game.tonight.lessons.is_empty() and not game.tonight.bond.is_schooled() {
       <p>"It learned nothing tonight. Press until it feels you, and then ease off."</p>
     }
     <SaveWarning/>

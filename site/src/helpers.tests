@@ -57,6 +57,9 @@ pub fn teach_an_approach(tab: BrowserTab) {
 
 pub const schooled_save = `{"evenings":5,"trust":60,"habits":{"approach":100,"stand":100,"accept_brush":100,"shy":0,"rear":0}}`
 
+// This goes in a save, as one of its fields.
+pub const all_passed = `"best_times":{"lead":9000,"stay":9000,"groom":9000}`
+
 pub fn meters_apart(tab: BrowserTab) -> Int {
   scene(tab).words().list()[3].to_int() else panic("The scene gives no distance.")
 }

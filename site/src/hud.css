@@ -4,6 +4,9 @@
 .progress p { color: var(--mist); font-variant-numeric: tabular-nums }
 .progress dl { display: grid; grid-template-columns: 1fr; gap: 0.1rem 1rem; margin: 0.4rem 0 }
 .fold { display: none }
+.passes { display: flex; gap: 1.2em; margin: 0 0 0.2em; padding: 0; color: var(--mist); list-style: none }
+.passes li { display: flex; align-items: center; gap: 0.3em; margin: 0 }
+.passes .passed { color: var(--weed) }
 .goal { font-style: italic }
 p.unsaved { color: var(--rust) }
 
@@ -53,5 +56,5 @@ p.unsaved { color: var(--rust) }
 @media (max-height: 440px) {
   .progress header, .progress dl { margin-right: 2.15rem }
   .fold { display: grid; place-content: center; position: absolute; top: 0.2rem; right: 0.2rem; width: 2.1rem; min-height: 2.1rem; padding: 0; font-size: 1rem; border-radius: 11px; pointer-events: auto }
-  .folded .bar:not(:first-child), .folded .goal { display: none }
+  .folded .bar:not(:first-child), .folded .passes, .folded .goal { display: none }
 }

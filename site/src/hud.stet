@@ -66,6 +66,18 @@ pub view Progress() {
         />
       }
     </dl>
+    <ul class="passes" aria-label="Trials">
+      for trial in Trial.all {
+        is_passed = game.tonight.bond.has_passed(trial)
+        <li class.passed={is_passed}>
+          <Icon name={if is_passed { icons.circle_check } else { icons.circle_dashed }}/>
+          {trial.title}
+          <span class="sr-only">
+            if is_passed { "passed" } else { "not yet passed" }
+          </span>
+        </li>
+      }
+    </ul>
     <p class="goal">{narration.goal(game.tonight.bond)}</p>
     <SaveWarning/>
   </section>

@@ -101,3 +101,27 @@ test "the bars and the gauge are drawn to their figures" {
 }
 
 fn percent(part: F64, whole: F64) -> Int { (100.0 * part / whole).round().to_int_clamped() }
+
+test "a save from before the trials keeps its figures, and the panel shows each trial once passed" {
+  old_save = `{"evenings":8,"trust":90,"habits":{"approach":100,"stand":100,"accept_brush":100}`
+  (rest, passed, goal) = each(
+    ("}", "", "Press Trial, and pass Lead."),
+    (
+      `,"has_crossed":true}`,
+      "",
+      "You have crossed the loch. To cross again, pass its three trials.",
+    ),
+    (
+      `,"best_times":{"lead":9000,"groom":9000}}`,
+      "Lead passed; Groom passed",
+      "Press Trial, and pass Stay.",
+    ),
+  )
+
+  tab = open_game()
+  tab.store(:local, "kelpie", old_save + rest)
+  tab.click("Go down to the shore")
+  expect progress(tab) == ["90", "100", "100", "100"] and tab.is_visible(goal)
+  expect tab.count(css(".passes li")) == 3
+  expect tab.texts(css(".passed")).join("; ") == passed
+}

@@ -2,6 +2,7 @@
 import ./coaching
 import ./rules/bond { Bond }
 import ./rules/evening { Evening, Lesson }
+import ./rules/trials { Trial }
 
 // The picture in words, for someone who can't see it.
 pub fn description(evening: Evening) -> Text {
@@ -104,11 +105,17 @@ fn way_to_release(has_room: Bool, is_looking: Bool, doing: Str) -> Text {
 }
 
 // What to work on next.
-pub fn goal(bond: Bond) -> Str {
-  if bond.has_crossed { return "You have crossed the loch. It still likes a joke." }
+pub fn goal(bond: Bond) -> Text {
+  to_pass = Trial.all.first_where(trial => not bond.has_passed(trial))
+  if bond.has_crossed {
+    if to_pass is none { return "You have crossed the loch. It still likes a joke." }
+    return "You have crossed the loch. To cross again, pass its three trials."
+  }
+
   if not bond.habits.has_learned(:stand) { return "Teach it to approach, and to stand." }
   if not bond.habits.has_learned(:accept_brush) { return "Hold out the brush at arm's length." }
   if not bond.habits.has_learned(:approach) { return "Give it room, so that it can come to you." }
+  if to_pass is some(trial) { return "Press Trial, and pass {trial.title}." }
   if bond.is_gentle() {
     "Its next honest ride will cross the loch."
   } else {

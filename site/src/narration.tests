@@ -4,6 +4,7 @@ import ./rules/kelpie { Kelpie }
 import ./rules/player { Intent, Player }
 import ./rules/pressure { Pace, Tension }
 import ./rules/shore
+import ./rules/trials { BestTimes }
 import ./rules/vector { Vector, xy }
 
 fn advice_at(behavior: Behavior, tension: Tension) -> Text {
@@ -27,8 +28,15 @@ test "the goal is whatever is still missing" {
   expect goal(Bond {}).contains("to stand")
   expect goal(Bond { habits: Habits { stand: 80 } }).contains("brush")
   expect goal(Bond { habits: Habits { ..schooled, approach: 79 } }).contains("come to you")
-  expect goal(Bond { habits: schooled, trust: 74 }).contains("trusts you")
-  expect goal(Bond { habits: schooled, trust: 75 }).contains("will cross")
+  expect goal(Bond { habits: schooled, trust: 75 }) == "Press Trial, and pass Lead."
+  expect goal(Bond { habits: schooled, best_times: BestTimes { lead: 9000 } }).ends_with("Stay.")
+  expect goal(Bond { has_crossed: true })
+    == "You have crossed the loch. To cross again, pass its three trials."
+
+  best_times = BestTimes { lead: 9000, stay: 9000, groom: 9000 }
+  expect goal(Bond { habits: schooled, best_times, trust: 74 }).contains("trusts you")
+  expect goal(Bond { habits: schooled, best_times, trust: 75 }).contains("will cross")
+  expect goal(Bond { best_times, has_crossed: true }).ends_with("It still likes a joke.")
 }
 
 // The kelpie stands where it is, and the player has kept still for long enough to make a hold.

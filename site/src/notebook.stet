@@ -12,7 +12,7 @@ import ./rules/bond { Bond, crossing_trust }
 import ./rules/habits { Behavior, learned_strength }
 import ./rules/play
 import ./rules/signs { Part, Sign }
-import ./rules/trials { BestTimes, Trial }
+import ./rules/trials { BestTimes, Trial, opening_strength }
 import ./trial_list
 
 table Chapter | title: Str {
@@ -80,7 +80,12 @@ view Method() {
       <li>
         <strong>"Come back. "</strong>
         "It takes in only so much in one evening. Bring all three lessons to {learned_strength} "
-        "and its trust to {crossing_trust}, and an honest ride will take you across the loch."
+        "and its trust to {crossing_trust}."
+      </li>
+      <li>
+        <strong>"Ask. "</strong>
+        "Each lesson opens a trial at {opening_strength}. Pass all three as well, "
+        "and an honest ride will take you across the loch."
       </li>
     </ol>
     <div>

@@ -67,7 +67,12 @@ fn sketch(canvas: HTMLCanvasElement, trial: Trial) {
 
 pub view ShapePortrait(trial: Trial, best_ms: Int) {
   <li class="sign">
-    <canvas width={pixels} height={pixels} aria-hidden="true" on.mount={sketch(element, trial)}></canvas>
+    <canvas
+      width={pixels}
+      height={pixels}
+      aria-hidden="true"
+      on.mount={sketch(element, trial)}
+    ></canvas>
     <div>
       <small>{trial.title}</small>
       <h3>"It became {trial.shape}"</h3>

@@ -21,7 +21,7 @@ const crossing_air: List<Int> = [
 
 table tune_for(phase: Phase) -> Tune? {
   :bolting            => Tune { notes: [6, 0, -6], beat: 0.07 }
-  :shifted(_, _) => Tune { notes: [0, 4, 7, 12, 16, 19, 24], beat: 0.09 }
+  :shifted(_, _)      => Tune { notes: [0, 4, 7, 12, 16, 19, 24], beat: 0.09 }
   // Honest offers and tricks sound alike.
   :offering(_)        => Tune { notes: [0, 7, 10, 14], beat: 0.28 }
   :riding(verdict, _) => if verdict.outcome == :crossed { Tune { notes: crossing_air, beat: 0.33 } } else { none }

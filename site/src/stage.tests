@@ -1,8 +1,8 @@
 // These read the canvas back, since the player goes by what's drawn.
 import test_tabs { BoundingBox, BrowserTab, TestColor, becomes_true, css, role, wait }
 import ./helpers {
-  advice, await_offer, go_to_shore, is_warning, meters_apart, open_game, press_on_it, progress,
-  scene, schooled_save, signs_shown,
+  advice, all_passed, await_offer, go_to_shore, is_warning, meters_apart, open_game, press_on_it,
+  progress, scene, schooled_save, signs_shown,
 }
 import ./onlooker { Onlooker, is_coat, is_weed }
 import ./rules/bond { Bond }
@@ -209,7 +209,11 @@ fn read_every_sign(key: Str, facing: F64) {
   tab = open_game()
 
   // A gentle kelpie offers most often.
-  tab.store(:local, "kelpie", `{"trust":100,"habits":{"approach":80,"stand":80,"accept_brush":80}}`)
+  tab.store(
+    :local,
+    "kelpie",
+    `{"trust":100,"habits":{"approach":80,"stand":80,"accept_brush":80},` + all_passed + "}",
+  )
   var unseen: List<Text> = Sign.all.map(sign => "{sign.title}")
   while not unseen.is_empty() {
     await_offer_at_end(tab, key)

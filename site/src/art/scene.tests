@@ -39,7 +39,7 @@ fn pixel_at(scene: Scene, place: Vector, point: Vector) -> Vector {
 
 // The panel's bottom right corner at its largest, when it tells of a failed save.
 fn largest_panel(window: Vector) -> Vector {
-  if window.y <= 500.0 { xy(255.0, 131.0) } else { xy(332.0, 220.0) }
+  if window.y <= 500.0 { xy(255.0, 146.0) } else { xy(332.0, 257.0) }
 }
 
 test "wherever the two go, in any window, neither head is behind the progress panel in any frame" (

@@ -34,7 +34,12 @@ const heron_body = "M-78-92Q-50-150 2-152Q22-152 24-166Q4-186 12-210Q20-232 42-2
 fn heron(pen: Pen, time: F64) {
   paint.line(pen, [xy(-6.0, -104.0), xy(-12.0, -52.0), xy(-4.0, -2.0)], 4.5, "#d9b77c")
   paint.line(pen, [xy(-16.0, -1.0), xy(16.0, -1.0)], 3.5, "#d9b77c")
-  paint.line(pen, [xy(6.0, -104.0), xy(-40.0, -56.0), xy(16.0, -62.0), xy(18.0, -46.0)], 4.0, "#b3935e")
+  paint.line(
+    pen,
+    [xy(6.0, -104.0), xy(-40.0, -56.0), xy(16.0, -62.0), xy(18.0, -46.0)],
+    4.0,
+    "#b3935e",
+  )
   coat(pen, heron_body, 260.0)
   paint.shape(pen, "M-84-88Q-52-144 0-142Q20-138 12-122Q-16-96-84-88Z", "#7f9db2")
   paint.shape(pen, "M55-220L106-206 54-208Z", "#f1c877")

@@ -26,12 +26,17 @@ pub fn Bond.change_trust(edit self, change: i8) { @trust = (@trust + Int(change)
 
 pub fn Bond.allows_brush(self) -> Bool { @habits.has_learned(:stand) }
 
-// Whether its next honest ride would cross the loch.
-pub fn Bond.is_gentle(self) -> Bool {
+// Whether it has nothing left to learn.
+pub fn Bond.is_schooled(self) -> Bool {
   @trust >= crossing_trust
     and @habits.has_learned(:approach)
     and @habits.has_learned(:stand)
     and @habits.has_learned(:accept_brush)
+}
+
+// Whether its next honest ride would cross the loch.
+pub fn Bond.is_gentle(self) -> Bool {
+  @is_schooled() and @has_passed(:lead) and @has_passed(:stay) and @has_passed(:groom)
 }
 
 pub fn Bond.remember(edit self, verdict: Verdict) {

@@ -240,7 +240,7 @@ pub fn Evening.advance(edit self, intent: Intent, ms: Int) -> Lesson? {
     @offer_shown_ms == (if old @phase is :offering(_) { old @offer_shown_ms + ms } else { 0 })
   }
 
-  claim @phase.verdict() == (old @phase).verdict()
+  claim @phase.verdict() == (old @phase).verdict() and @bond.has_crossed == old @bond.has_crossed
   claim old @phase == :working or is_on_trial or (@bond == old @bond and @mood == old @mood)
 
   // No trial changes a habit, and nor does the shape that follows one.

@@ -2,6 +2,7 @@
 import ./evening { Evening }
 import ./offer { Offer, means_well }
 import ./shore
+import ./trials { BestTimes }
 import ./vector { Vector, xy }
 
 // It makes its offer from this many meters off, so that the whole of it can be seen.
@@ -36,9 +37,18 @@ pub proof fn soakings_are_fair(offer: Offer, is_accepted: Bool, is_gentle: Bool)
 // An offer that has been answered.
 pub data Verdict { offer: Offer, outcome: Outcome }
 
+spec fn has_passed_all(times: BestTimes) -> Bool {
+  times.lead is not none and times.stay is not none and times.groom is not none
+}
+
 // The first offer comes 25 seconds into the very first evening. A gentle kelpie has nothing left to
-// learn, so it offers more often.
+// learn or to show, so it offers more often.
 pub fn is_due(evening: Evening) -> Bool {
+  // The quicker offers wait for all three trials.
+  claim if result and not has_passed_all(evening.bond.best_times) {
+    evening.elapsed_ms >= (if evening.last_offer_ms is some(ms) { ms + 35_000 } else { 25_000 })
+  }
+
   gap_ms = if evening.bond.is_gentle() { 12_000 } else { 35_000 }
   evening.elapsed_ms >= (evening.last_offer_ms.map(ms => ms + gap_ms) else min(gap_ms, 25_000))
 }
@@ -89,6 +99,14 @@ pub fn answer(edit evening: Evening, is_accepted: Bool) {
 
   // Nobody is soaked, or snubs it, before they've had a second in which to see its signs.
   claim if old evening.offer_shown_ms < 1000 { identical(evening, old evening) }
+
+  // No ride crosses the loch until all three trials are passed, and no answer passes one.
+  claim if not has_passed_all(old evening.bond.best_times) {
+    evening.bond.has_crossed == old evening.bond.has_crossed
+      and (evening.phase.verdict()?.outcome != :crossed or identical(evening, old evening))
+  }
+
+  claim evening.bond.best_times == old evening.bond.best_times
 
   // Refusing isn't a release.
   claim evening.bond.habits == old evening.bond.habits

@@ -6,6 +6,7 @@ import ./pressure { Pace }
 import ./temper
 
 const schooled = Habits { approach: 80, stand: 80, accept_brush: 80 }
+const all_passed = BestTimes { lead: 9000, stay: 9000, groom: 9000 }
 
 fn offered(is_honest: Bool, bond: Bond) -> Evening {
   var rng = random.new(1)
@@ -83,11 +84,27 @@ fn crosses(is_honest: Bool, bond: Bond) -> Bool {
   evening.bond.has_crossed
 }
 
-test "crossing the loch takes every lesson, enough trust and an honest offer" {
-  expect crosses(true, Bond { trust: 75, habits: schooled })
-  expect not crosses(false, Bond { trust: 75, habits: schooled })
-  expect not crosses(true, Bond { trust: 74, habits: schooled })
-  expect not crosses(true, Bond { trust: 75, habits: Habits { ..schooled, approach: 79 } })
-  expect not crosses(true, Bond { trust: 75, habits: Habits { ..schooled, stand: 79 } })
-  expect not crosses(true, Bond { trust: 75, habits: Habits { ..schooled, accept_brush: 79 } })
+test "crossing the loch takes every lesson, every trial, enough trust and an honest offer" {
+  ready = Bond { trust: 75, habits: schooled, best_times: all_passed }
+  expect crosses(true, ready)
+  expect not crosses(false, ready)
+  expect not crosses(true, Bond { ..ready, trust: 74 })
+  expect not crosses(true, Bond { ..ready, habits: Habits { ..schooled, approach: 79 } })
+  expect not crosses(true, Bond { ..ready, habits: Habits { ..schooled, stand: 79 } })
+  expect not crosses(true, Bond { ..ready, habits: Habits { ..schooled, accept_brush: 79 } })
+  expect not crosses(true, Bond { ..ready, best_times: BestTimes { ..all_passed, lead: none } })
+  expect not crosses(true, Bond { ..ready, best_times: BestTimes { ..all_passed, stay: none } })
+  expect not crosses(true, Bond { ..ready, best_times: BestTimes { ..all_passed, groom: none } })
+}
+
+test "until the third trial, an honest ride stays on the beach and offers come no quicker" {
+  habits = Habits { approach: 100, stand: 100, accept_brush: 100 }
+  var bond = Bond { trust: 90, habits, has_crossed: each(false, true) }
+  for passes in 0..=3 {
+    if passes > 0 { bond.pass(trials.Trial.all[passes - 1], 9000) }
+    var evening = offered(true, bond)
+    answer(edit evening, true)
+    expect evening.phase.verdict()?.outcome == (if passes == 3 { :crossed } else { :carried })
+    expect is_due(Evening { ..evening, elapsed_ms: 12_000 }) == (passes == 3)
+  }
 }
