@@ -1,8 +1,9 @@
 // These read the canvas back, since the player goes by what's drawn.
 import test_tabs { BoundingBox, BrowserTab, TestColor, becomes_true, css, role, wait }
+import ./art/camera { Camera }
 import ./helpers {
   advice, all_passed, await_offer, go_to_shore, is_warning, meters_apart, open_game, press_on_it,
-  progress, scene, schooled_save, signs_shown,
+  progress, scene, schooled_save, signs_shown, walk_up,
 }
 import ./onlooker { Onlooker, is_coat, is_weed }
 import ./rules/bond { Bond }
@@ -360,4 +361,25 @@ test "in the smallest windows, Stay is started and passed by touch, with its nex
 test "in the smallest windows, Groom is started and passed by touch, with each toss in sight" {
   set_time_limit(5m)
   pass_by_touch("Groom", "a seal")
+}
+
+test "in a trial, in a window of any shape, there's beach to press between their feet and the dock" {
+  set_time_limit(2m)
+  tab = open_game()
+  tab.store(:local, "kelpie", schooled_save)
+  go_to_shore(tab)
+  walk_up(tab)
+  tab.press("t")
+  tab.click("Start Stay")
+
+  // The row of their feet doesn't depend on where they stand.
+  evening = Evening { ..Evening.begin(Bond {}, 1), phase: :on_trial(:go_behind, 0) }
+  for width in [320, 390, 641, 1280] {
+    for height in [320, 400, 501, 568, 720] {
+      tab.resize(width, height)
+      view = Camera.framing(evening, xy(F64(width), F64(height)))
+      feet = view.pixel_of(camera.on_stage(evening.player.position))
+      expect tab.bounding_box(css(".dock")).y - feet.y > 30.0
+    }
+  }
 }

@@ -35,12 +35,16 @@ pub fn Camera.framing(evening: Evening, window: Vector, overlay: Overlay? = none
     :offering(_) if overlay is some(cover) => offer_shot(evening, window, cover)
     :judged(_) | :over(_) =>
       two_shot(evening, window, 520.0, if window.x < 640.0 { 0.45 } else { 0.52 })
-    else => two_shot(evening, window, 560.0, footing(window))
+    else => two_shot(evening, window, 560.0, footing(window, evening))
   }
 }
 
-// How far down the window their feet are during training, as a share of its height.
-fn footing(window: Vector) -> F64 { (1.0 - 160.0 / window.y).clamp(0.5, 0.66) }
+// How far down the window their feet are during training, as a share of its height. A trial leaves
+// more beach below them, since a finger has to press there to go round the kelpie.
+fn footing(window: Vector, evening: Evening) -> F64 {
+  pixels_below = if evening.phase is :on_trial(_, _) { 205.0 } else { 160.0 }
+  (1.0 - pixels_below / window.y).clamp(0.5, 0.66)
+}
 
 // The title goes to the left of the kelpie, or under it in an upright window.
 fn title_shot(kelpie: Vector, window: Vector) -> Camera {
@@ -112,7 +116,7 @@ const least_headroom = 70.0
 // window's top left to `corner`.
 pub fn Camera.clear_of(self, corner: Vector?, evening: Evening) -> Camera {
   panel = corner else return self
-  pivot = xy(@window.x / 2.0, max(footing(@window) * @window.y, panel.y + least_headroom))
+  pivot = xy(@window.x / 2.0, max(footing(@window, evening) * @window.y, panel.y + least_headroom))
   var zoom = @zoom
   for (place, reach) in [
     (evening.player.position, players_head),
