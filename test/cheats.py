@@ -13,6 +13,8 @@ cheats = [
   bond.habits.stand = 100
   EVENING = evening.Evening.begin(bond, 1)
 }""",
+    # It passes a trial that was never tried.
+    "pub fn cheat() { EVENING.bond.best_times.lead = 1 }",
     # It swaps the offer that's showing, by itself or with an evening that was kept from earlier.
     """pub fn cheat(earlier: evening.Evening) {
   if earlier.phase is :offering(offer) { EVENING.phase = :offering(offer) }

@@ -75,6 +75,10 @@ fn stay_advice(mark: Str, evening: Evening) -> Text {
 }
 
 fn brush_advice(retreats: Int, evening: Evening) -> Text {
+  if not evening.bond.allows_brush() {
+    return "You'll have no brush until it has learned to stand."
+  }
+
   if evening.player.intent.is_looking { return "Look away, or the brush may frighten it." }
   if not evening.player.intent.holds_brush { return "Hold out the brush." }
   if evening.kelpie.behavior != :accept_brush {

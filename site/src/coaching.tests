@@ -144,3 +144,9 @@ test "a kelpie that's too far along the beach has to be brought toward the middl
   expect missing(:off_middle, :stay, evening)
     == "Bring it {side}, to within 7 meters of the beach's middle."
 }
+
+test "it doesn't ask for a brush that the player hasn't got" {
+  habits = Habits { ..schooled, stand: 79 }
+  expect narration.advice(started(:groom, xy(0.0, 2.0), xy(-2.4, 2.0), habits: habits))
+    == "You'll have no brush until it has learned to stand."
+}

@@ -266,6 +266,14 @@ pub fn Evening.advance(edit self, intent: Intent, ms: Int) -> Lesson? {
     @phase is not :on_trial(_, _) and (@phase is not :shifted(_, _) or @phase == old @phase)
   }
 
+  // No pass is ever won from a kelpie that's afraid or has lost interest, or in the dark.
+  claim if @bond.best_times != old @bond.best_times {
+    old @phase is :on_trial(step, earlier_ms)
+      and felt <= (old self).tolerance()
+      and @elapsed_ms < 70_000
+      and earlier_ms + ms <= step.trial().attention_ms(before)
+  }
+
   // Nothing else puts a pass or a time in the notebook, and nothing takes one out.
   claim every other: Trial {
     if is_on_trial and @phase is :shifted(trial, time) and trial == other {

@@ -286,3 +286,25 @@ test "halting from a stride is a release, and halting from a walk isn't" {
   evening.run(Intent { ..stare, pace }, 200)
   expect evening.phase == :working and evening.lessons.size == Int(pace == :stride)
 }
+
+test "whatever the player does in a trial, it ends in time, and its end isn't a release" (
+  trust: temper.Trust,
+  moves: Moves,
+) {
+  habits = Habits { approach: 80, stand: 80, accept_brush: 80 }
+  var evening = at_work(:stand, bond: Bond { trust, habits })
+  evening.player.position.x = -2.0
+  evening.run(Intent {}, 20)
+  evening.tension.held_ms = 1500
+  attempts.start(edit evening, each(Trial.all))
+  expect evening.phase is :on_trial(_, _)
+  var intents = moves.flat_map(move => List.filled(move.moments, move.intent())).reversed()
+  while evening.phase is :on_trial(_, _) | :shifted(_, _) {
+    _ = evening.step(intents.pop() else Intent {})
+    expect evening.elapsed_ms <= 15_020 and evening.kelpie.distance_to(evening.player) > 1.799
+  }
+
+  // A new hold takes a second and a half, which is thirty moments.
+  for _ in 0..30 { _ = evening.step(intents.pop() else Intent {}) }
+  expect evening.bond.habits == habits and evening.lessons == []
+}

@@ -28,6 +28,8 @@ pub type Step =
   | retreat(retreats: Int, tossed_ms: Int)
 
 pub fn Step.first(trial: Trial, kelpie: Kelpie) -> Step {
+  claim result.trial() == trial and result is :lead(_, _) | :go_behind | :brush(0, 0)
+
   way = if kelpie.position.x < 0.0 { 1.0 } else { -1.0 }
   match trial {
     :lead => :lead(kelpie.position.x + way * lead_length, way)
@@ -62,6 +64,11 @@ fn is_brushing(kelpie: Kelpie, player: Player) -> Bool {
 
 // Plays the kelpie's part for a moment. It has no mind of its own meanwhile.
 pub fn Step.guide(self, edit kelpie: Kelpie, player: Player, seconds: F64) {
+  // It only moves to be led, and never under the player's gaze. For Stay it doesn't even turn.
+  claim identical(kelpie.position, old kelpie.position)
+    or (self is :lead(_, _) and not player.intent.is_looking)
+  claim if @trial() == :stay { identical(kelpie.facing, old kelpie.facing) }
+
   kelpie.behavior = :stand
   kelpie.velocity = Vector {}
   match self {
@@ -89,6 +96,52 @@ pub type Progress = next(Step) | finished | too_slow
 
 // What comes of a moment that has left the two of them where they are.
 pub fn Step.after(self, kelpie: Kelpie, player: Player, ms: Int) -> Progress {
+  spec meters = kelpie.distance_to(player)
+  spec ahead = xy(kelpie.facing * 3.0, 0.0)
+
+  // No step can be skipped, or counted without being done. The claim gives its own figures, so that
+  // a slip in a constant can't change it too.
+  claim match self {
+    :lead(line, way) => if (kelpie.position.x - line) * way >= 0.0 {
+      result is :finished
+    } else {
+      identical(result, :next(self))
+    }
+    :go_behind => result == :next(
+      if (player.position - (kelpie.position - ahead)).length() <= 0.5 {
+        :come_back
+      } else {
+        :go_behind
+      }
+    )
+    :come_back => result
+      == (if (player.position - (kelpie.position + ahead)).length() <= 0.5 {
+        :finished
+      } else {
+        :next(:come_back)
+      })
+    :brush(retreats, brushed_ms) => if not (player.intent.holds_brush and meters <= 2.6) {
+      result == :next(self)
+    } else if brushed_ms + ms < 2000 {
+      result is :next(:brush(count, total_ms)) and count == retreats and total_ms == brushed_ms + ms
+    } else {
+      result == :next(:retreat(retreats, 0))
+    }
+    :retreat(retreats, tossed_ms) => if meters > 3.0 and tossed_ms + ms <= 1500 {
+      if retreats == 2 {
+        result is :finished
+      } else {
+        result is :next(:brush(count, 0)) and count == retreats + 1
+      }
+    } else if tossed_ms + ms < 1500 {
+      result is :next(:retreat(count, total_ms))
+        and count == retreats
+        and total_ms == tossed_ms + ms
+    } else {
+      result is :too_slow
+    }
+  }
+
   is_on_mark = (player.position - @mark(kelpie, player)).length() <= mark_radius
   match self {
     :lead(line, way) if (kelpie.position.x - line) * way >= 0.0 => :finished
