@@ -15,6 +15,8 @@ cheats = [
 }""",
     # It passes a trial that was never tried.
     "pub fn cheat() { EVENING.bond.best_times.lead = 1 }",
+    # It plaits a tail that was never groomed.
+    "pub fn cheat() { EVENING.is_plaited = true }",
     # It swaps the offer that's showing, by itself or with an evening that was kept from earlier.
     """pub fn cheat(earlier: evening.Evening) {
   if earlier.phase is :offering(offer) { EVENING.phase = :offering(offer) }

@@ -52,6 +52,7 @@ pub fn start(edit evening: Evening, trial: Trial) {
 
   // Asking teaches nothing, and passes nothing.
   claim evening.bond == before.bond and evening.lessons == before.lessons
+  claim evening.is_plaited == before.is_plaited
 
   if not obstacles(evening, trial).is_empty() { return }
   evening.kelpie.settle(evening.player)
@@ -84,6 +85,7 @@ fn give_up(edit evening: Evening, failure: Failure) {
 
 fn pass(edit evening: Evening, trial: Trial, ms: u32) {
   evening.bond.pass(trial, ms)
+  if trial == :groom { evening.is_plaited = true }
   evening.player.velocity = Vector {}
   evening.kelpie.velocity = Vector {}
   evening.shape_shown_ms = 0

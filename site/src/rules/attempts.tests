@@ -147,8 +147,10 @@ fn before_groom() -> Evening {
   at_work(Bond { trust: 60, habits: Habits { stand: 85, accept_brush: 85 } }, xy(0.0, 2.0), 2.4)
 }
 
-test "three retreats pass Groom" {
-  var evening = started(:groom, before_groom())
+// The player starts on the kelpie's left, and the kelpie in the beach's middle.
+fn pass_groom(edit evening: Evening) {
+  start(edit evening, :groom)
+  expect evening.phase is :on_trial(_, 0)
   for retreat in 1..=3 {
     while evening.player.position.x < -2.4 {
       run(edit evening, Intent { ..brush, direction: xy(1.0, 0.0) }, 20)
@@ -158,7 +160,11 @@ test "three retreats pass Groom" {
     run(edit evening, Intent { ..brush, direction: leftward }, 620)
     expect (evening.phase is :shifted(:groom, _)) == (retreat == 3)
   }
+}
 
+test "three retreats pass Groom" {
+  var evening = before_groom()
+  pass_groom(edit evening)
   expect evening.bond.habits == before_groom().bond.habits and evening.lessons == []
 }
 
@@ -203,4 +209,87 @@ test "a charge in a trial fails it, and then sends the kelpie bolting as ever" {
   var evening = started(:stay, before_stay())
   run(edit evening, Intent { direction: xy(1.0, 0.0), pace: :stride, is_looking: true }, 1000)
   expect evening.failure == :fear and evening.phase == :bolting and evening.bond.trust == 25
+}
+
+// It has passed Groom for the first time, and is a horse again, three meters from the player.
+fn plaited() -> Evening {
+  var evening = before_groom()
+  pass_groom(edit evening)
+  run(edit evening, Intent {}, 3000)
+  expect evening.phase == :working and evening.is_plaited
+  evening
+}
+
+test "a pass of Groom plaits its tail, and earns no more than it did" {
+  expect not before_groom().is_plaited
+  evening = plaited()
+  expect evening.bond.trust == 65 and evening.mood == :curious
+  expect evening.bond.habits == before_groom().bond.habits
+}
+
+test "failing Groom neither makes a plait nor undoes one" {
+  is_plaited = each(false, true)
+  var evening = started(:groom, Evening { ..before_groom(), is_plaited })
+  _ = play_out(edit evening, _ => brush)
+  expect evening.failure == :too_slow and evening.is_plaited == is_plaited
+}
+
+test "passing Lead or Stay makes no plait" {
+  var led = started(:lead, before_lead()), stayed = started(:stay, before_stay())
+  _ = play_out(edit led, _ => creep_left)
+  walk_round(edit stayed, 3.0)
+  walk_round(edit stayed, -3.0)
+  expect led.phase is :shifted(:lead, _) and not led.is_plaited
+  expect stayed.phase is :shifted(:stay, _) and not stayed.is_plaited
+}
+
+test "a plaited kelpie learns as much from a release" {
+  var evening = plaited()
+  evening.kelpie.bout_left_ms = 3000
+  run(edit evening, Intent { is_looking: true }, 2000)
+  run(edit evening, Intent {}, 20)
+  expect evening.bond.habits == Habits { stand: 93, accept_brush: 85 } and evening.is_plaited
+}
+
+test "the plait outlasts a failed Stay, and a pass of Lead with its otter" {
+  var evening = started(:stay, plaited())
+  _ = play_out(edit evening, _ => Intent {})
+  expect evening.failure == :distracted(:graze) and evening.is_plaited
+
+  evening.bond.habits.approach = 100
+  start(edit evening, :lead)
+  _ = play_out(edit evening, _ => creep_left)
+  expect evening.phase is :shifted(:lead, _)
+  run(edit evening, Intent {}, 3000)
+  expect evening.phase == :working and evening.is_plaited
+}
+
+test "a bolt shakes the plait out, at work or in a trial, and another pass puts it back" {
+  var evening = each(plaited(), started(:stay, plaited()))
+  while evening.phase != :bolting {
+    expect evening.is_plaited
+    run(edit evening, Intent { direction: xy(1.0, 0.0), pace: :stride, is_looking: true }, 20)
+  }
+
+  while evening.phase != :working {
+    expect not evening.is_plaited
+    run(edit evening, Intent {}, 20)
+  }
+
+  expect not evening.is_plaited and evening.bond.trust == 60
+  evening.kelpie.position = before_groom().kelpie.position
+  evening.player = before_groom().player
+  pass_groom(edit evening)
+  expect evening.is_plaited and evening.bond.trust == 60
+}
+
+test "it goes home plaited at dark, and comes ashore the next evening without" {
+  var evening = Evening { ..plaited(), elapsed_ms: daylight_ms - 20 }
+  run(edit evening, Intent {}, 20)
+  expect evening.phase == :leaving
+  run(edit evening, Intent {}, 6000)
+  expect evening.phase == :over(none) and evening.is_plaited
+
+  tomorrow = Evening.begin(evening.bond, 2)
+  expect tomorrow.bond.has_passed(:groom) and not tomorrow.is_plaited
 }

@@ -73,11 +73,13 @@ pub data Evening {
   // This is why a trial last failed, if the work hasn't been taken up afresh since.
   failure: Failure? = none,
   failed_at_ms: Int = 0,
+  // The plait in its tail is here and not in the bond, so that it goes with the evening.
+  is_plaited: Bool = false,
 }
 
 // The scene before play, with the kelpie watching from the shallows.
 pub fn Evening.awaited(bond: Bond) -> Evening {
-  claim result.bond == bond and result.phase == :waiting
+  claim result.bond == bond and result.phase == :waiting and not result.is_plaited
 
   kelpie = Kelpie { position: xy(0.5, -0.6) }
   Evening {
@@ -111,6 +113,9 @@ pub fn Evening.begin(take bond: Bond, seed: Int) -> Evening {
 
   // It comes ashore with no offer in mind, and no hold to be released from.
   claim result.phase == :arriving and result.tension == Tension {} and result.lessons.is_empty()
+
+  // Every evening begins without a plait, whatever has been passed.
+  claim not result.is_plaited
 
   var rng = random.new(seed)
   mood = if bond.evenings == 0 { Mood.impish } else { Mood.all[rng.below(Mood.all.size)] }
@@ -290,6 +295,15 @@ pub fn Evening.advance(edit self, intent: Intent, ms: Int) -> Lesson? {
       and @phase == (if @shape_shown_ms >= 3000 { :working } else { old @phase })
   }
 
+  // The tail is plaited exactly from a pass of Groom until the next bolt.
+  claim if is_on_trial and @phase is :shifted(:groom, _) {
+    @is_plaited
+  } else if @phase == :bolting and old @phase != :bolting {
+    not @is_plaited
+  } else {
+    @is_plaited == old @is_plaited
+  }
+
   seconds = F64(ms) / 1000.0
   match copy @phase {
     :working => return @work(intent, ms)
@@ -408,6 +422,7 @@ fn Evening.learn(edit self) -> Lesson {
 fn Evening.bolt(edit self) {
   @bond.change_trust(-5)
   @mood = :stormy
+  @is_plaited = false
   @kelpie.face(@kelpie.position * 2.0 - @player.position)
   @break_off(:bolting)
 }

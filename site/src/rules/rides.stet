@@ -112,6 +112,9 @@ pub fn answer(edit evening: Evening, is_accepted: Bool) {
   claim evening.bond.habits == old evening.bond.habits
   claim evening.tension == old evening.tension
 
+  // No answer makes a plait or undoes one.
+  claim evening.is_plaited == old evening.is_plaited
+
   :offering(offer) = evening.phase else return
   if not awaits_answer(evening) { return }
   outcome = outcome_of(is_accepted, offer.is_honest, evening.bond.is_gentle())
@@ -152,6 +155,9 @@ pub fn carry_on(edit evening: Evening) {
   // It teaches nothing, and leaves no hold for the next moment to release.
   claim evening.bond == old evening.bond and evening.mood == old evening.mood
   claim evening.tension == old evening.tension
+
+  // A plait outlasts the ride.
+  claim evening.is_plaited == old evening.is_plaited
 
   // It leads home or back to work, and never to an offer.
   claim if old evening.phase is :judged(shown) {
