@@ -7,7 +7,7 @@ ol { margin: 0; padding-inline-start: 1.2rem; font: 1.05rem / 1.4 var(--font-hea
 ol li { margin-block: 0.75rem }
 
 .two-pages { display: grid; grid-template-columns: repeat(auto-fit, minmax(min(19rem, 100%), 1fr)); gap: 0 2.5rem }
-.three-pages { display: grid; grid-template-columns: repeat(auto-fit, minmax(14rem, 1fr)); gap: 1rem }
+.three-pages { display: grid; grid-template-columns: repeat(auto-fit, minmax(14rem, 1fr)); align-items: start; gap: 1rem }
 .strengths { display: grid; grid-template-columns: 1fr; gap: 0.5rem; margin-block: 0.75rem }
 .tally { margin-block: 0 1rem }
 

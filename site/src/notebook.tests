@@ -20,7 +20,27 @@ test "the notebook explains only the signs that have been seen" {
   tab = open_at("Signs")
   expect tab.texts(css(".sign h3")) == ["Ears pinned", "Tail loose"]
   expect tab.texts(css(".sign small")) == ["Warning", "Good sign"]
-  expect tab.count(css(".unknown")) == 10 and tab.screen().contains("noted 2 of its 12 signs")
+  expect tab.count(css(".unknown")) == 11 and tab.screen().contains("noted 2 of its 13 signs")
+}
+
+test "a save from before the plait keeps its twelve signs, and has a thirteenth to find" {
+  tab = open_game()
+  tab.store(
+    :local,
+    "kelpie",
+    `{"evenings":6,"trust":70,"best_times":{"groom":9000},"known_signs":[`
+      + `"ears_pricked","ears_lolling","ears_pinned","ears_flicking",`
+      + `"tail_loose","tail_carried","tail_lashing","tail_clamped",`
+      + `"weight_square","weight_resting","weight_coiled","weight_tipping"]}`,
+  )
+  tab.reload()
+  go_to_shore(tab)
+  expect not scene(tab).contains("plait")
+  tab.click("Notebook")
+  tab.click(role(:tab, "Signs"))
+  expect tab.screen().contains("You've noted 12 of its 13 signs.")
+  expect tab.count(css(".sign h3")) == 12
+    and tab.texts(css(".unknown p")) == ["Tail: not yet noted"]
 }
 
 test "the notebook pictures only the shapes that have been seen, with their best times" {

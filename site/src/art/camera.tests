@@ -42,7 +42,7 @@ fn extremities(bones: Skeleton) -> List<Vector> {
   points
 }
 
-// The corners of the box that holds the ears, tail and legs of all 64 offers, as they move.
+// The corners of the box that holds the ears, tail and legs of all 80 offers, as they move.
 fn corners_of_every_offer() -> List<Vector> {
   var low = Vector {}, high = Vector {}
   for ears in signs_of(:ears) {

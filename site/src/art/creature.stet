@@ -30,7 +30,9 @@ pub fn Creature.follow(edit self, evening: Evening, time: F64, seconds: F64) {
   kelpie = evening.kelpie
 
   // The pose changes quickly, since the player has to time a release by it.
-  @bones.pose += (pose_in(evening) - @bones.pose) * paint.easing(8.0, seconds)
+  goal = pose_in(evening)
+  @bones.pose += (goal - @bones.pose) * paint.easing(8.0, seconds)
+  @bones.pose.plait = goal.plait
   @facing += (kelpie.facing - @facing) * paint.easing(12.0, seconds)
   @bones.time = time
 

@@ -6,6 +6,7 @@ import ./skeleton { Leg, Skeleton }
 
 const torso = "M26-149Q8-141-14-145C-36-149-50-158-70-149C-92-139-96-112-80-96L-40-94C-22-88-10-78 20-79Q48-78 64-86C82-94 84-116 72-132Z"
 const skull = "M-7 3Q-2-5 14-5Q32-3 52 1Q65 1 67 11Q68 19 61 21Q55 26 48 22Q40 21 33 27C22 38 6 35 1 25Q-8 16-7 3Z"
+const bow = "M0 0C-8-15-23-18-23-4C-23 7-10 6-5 4L-17 21-8 22 0 7 8 22 17 21 5 4C10 6 23 7 23-4C23-18 8-15 0 0Z"
 
 const weed: List<Text> = ["#14514f", "#1f7a68", "#37a07e", "#1a665c"]
 
@@ -18,11 +19,12 @@ pub fn draw(pen: Pen, bones: Skeleton) {
   horse = Horse { pen, bones, coat }
   horse.leg(:far_hind)
   horse.leg(:far_fore)
-  horse.tail()
+  if not bones.pose.is_plaited() { horse.tail() }
   horse.trunk()
   horse.leg(:near_hind)
   horse.leg(:near_fore)
   horse.markings()
+  if bones.pose.is_plaited() { horse.plait() }
   horse.head()
   horse.mane()
   horse.ear(1.0)
@@ -150,6 +152,31 @@ fn Horse.tail(self) {
   for lock, spread in [-1.0, 1.0, -0.6, 0.6, -0.25, 0.3, 0.0] {
     paint.frond(@pen, @bones.tail(spread), 5.5, weed[lock % weed.size])
   }
+}
+
+// The plait goes over the hind legs, so that no stride hides it. Its ribbon is larger than life, and
+// has a pale edge, so that it shows in a small window and against any sky.
+fn Horse.plait(self) {
+  knots = @bones.plait()
+  end = knots[knots.size - 1]
+  for spread in [-1.0, 1.0, 0.0] {
+    paint.frond(@pen, [end, end + xy(4.0 * spread, 13.0), end + xy(5.0 * spread, 27.0)], 5.0, weed[1])
+  }
+
+  paint.line(@pen, knots, 16.0, weed[0])
+  for index, knot in knots {
+    side = if index % 2 == 0 { 1.0 } else { -1.0 }
+    paint.oval(@pen, knot + xy(2.0 * side, 0.0), 9.5, 5.0, if side > 0.0 { "#5cc79f" } else { weed[2] }, tilt: -0.6 * side)
+  }
+
+  @pen.save()
+  @pen.translate(end.x, end.y)
+  @pen.stroke_style = "#ffe3d6"
+  @pen.line_width = 2.4
+  @pen.stroke(Path2D(bow))
+  paint.shape(@pen, bow, "#e81c2c")
+  paint.oval(@pen, Vector {}, 6.0, 6.0, "#c4101f")
+  @pen.restore()
 }
 
 // The ears are larger than life, and outlined, since so much hangs on seeing them. `side` is 1 for

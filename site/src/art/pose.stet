@@ -19,6 +19,8 @@ pub data Pose {
   tail_root: F64 = 0.85,
   tail_tip: F64 = -0.1,
   tail_lash: F64 = 0.0,
+  // This is 0 or 1, and doesn't melt. A plait hangs straight, whatever the tail's numbers say.
+  plait: F64 = 0.0,
   resting: F64 = 0.0,
   pawing: F64 = 0.0,
   rearing: F64 = 0.0,
@@ -29,6 +31,8 @@ pub data Pose {
 }
 
 pub Pose is vector
+
+pub fn Pose.is_plaited(self) -> Bool { @plait > 0.5 }
 
 pub fn Pose.doing(behavior: Behavior) -> Pose {
   match behavior {
@@ -85,6 +89,7 @@ fn Pose.showing(self, sign: Sign) -> Pose {
     :tail_carried => Pose { ..self, tail_root: 2.9, tail_tip: 0.0 }
     :tail_lashing => Pose { ..self, tail_root: 1.4, tail_tip: 1.3, tail_lash: 1.0 }
     :tail_clamped => Pose { ..self, tail_root: 0.9, tail_tip: -1.35 }
+    :tail_plaited => Pose { ..self, plait: 1.0 }
     :weight_resting => Pose { ..self, crouch: 3.0, pitch: 0.03, resting: 1.0 }
     :weight_coiled => Pose { ..self, lean: -26.0, crouch: 30.0, pitch: 0.22 }
     :weight_tipping => Pose { ..self, lean: 26.0, pitch: -0.03, pawing: 1.0 }

@@ -3,7 +3,13 @@ fn without(part: signs.Part, pose: Pose) -> Pose {
   bow = Pose.offering([])
   match part {
     :ears => Pose { ..pose, ears: bow.ears, ear_droop: 0.0, ear_flick: 0.0 }
-    :tail => Pose { ..pose, tail_root: bow.tail_root, tail_tip: bow.tail_tip, tail_lash: 0.0 }
+    :tail => Pose {
+      ..pose,
+      tail_root: bow.tail_root,
+      tail_tip: bow.tail_tip,
+      tail_lash: 0.0,
+      plait: 0.0,
+    }
     :weight => Pose { ..pose, lean: 0.0, crouch: 0.0, pitch: 0.0, resting: 0.0, pawing: 0.0 }
   }
 }

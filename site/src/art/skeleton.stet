@@ -5,6 +5,7 @@ import ../rules/vector { Vector, xy }
 import ./pose { Pose }
 
 const resting_hip = xy(-58.0, -118.0)
+const resting_dock = xy(-80.0, -141.0)
 
 // `stride` counts the strides that it has taken, and `time` is in seconds.
 pub data Skeleton { pose: Pose, stride: F64 = 0.0, time: F64 = 0.0 }
@@ -98,7 +99,8 @@ fn hinge(from: Vector, to: Vector, upper: F64, lower: F64, side: F64) -> Vector 
 
 // The line of one lock of the tail. `spread` runs from -1 to 1 across the locks.
 pub fn Skeleton.tail(self, spread: F64) -> List<Vector> {
-  var point = @body(xy(-80.0, -141.0)), spine: List<Vector> = [point]
+  if @pose.is_plaited() { return @plait() }
+  var point = @body(resting_dock), spine: List<Vector> = [point]
   for segment in 0..9 {
     along = F64(segment) / 8.0
     curve = @pose.tail_root + (@pose.tail_tip - @pose.tail_root) * along * (2.0 - along)
@@ -109,4 +111,11 @@ pub fn Skeleton.tail(self, spread: F64) -> List<Vector> {
   }
 
   spine
+}
+
+// The knots of a plait, from the root of the tail to the ribbon. They go out just far enough to
+// clear the rump, and then straight down.
+pub fn Skeleton.plait(self) -> List<Vector> {
+  root = @body(resting_dock)
+  [root, root + xy(-12.0, 2.0)] + List.filled_by(7, knot => root + xy(-22.0, 11.0 + 11.0 * F64(knot)))
 }

@@ -233,7 +233,12 @@ pub fn Evening.advance(edit self, intent: Intent, ms: Int) -> Lesson? {
     old @phase == :working and offer.trust == @bond.trust and offer.mood == @mood
   }
 
-  // From then on it's neither changed nor withdrawn, and time never answers for the player.
+  // Its tail's sign is the plait exactly when there is one.
+  claim if @phase is :sidling(offer) and old @phase != :sidling(offer) {
+    (offer.tail == :tail_plaited) == @is_plaited
+  }
+
+  // Once decided, it's neither changed nor withdrawn, and time never answers for the player.
   claim match old @phase {
     :sidling(offer) => @phase == :sidling(offer) or @phase == :offering(offer)
     :offering(offer) => @phase == :offering(offer)

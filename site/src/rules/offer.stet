@@ -41,24 +41,37 @@ pub fn Offer.signs(self) -> List<Sign> {
 pub fn means_well(trust: Trust, mood: Mood, whim: Whim) -> Bool { whim < honesty(trust, mood) }
 
 // The kelpie makes up its mind first, and its body follows. `rng` only picks which signs show.
-pub fn Offer.decide(trust: Trust, mood: Mood, whim: Whim, edit rng: Rng) -> Offer {
+pub fn Offer.decide(
+  trust: Trust,
+  mood: Mood,
+  whim: Whim,
+  edit rng: Rng,
+  is_plaited: Bool = false,
+) -> Offer {
   claim result.is_honest == means_well(trust, mood, whim)
   claim result.trust == trust and result.mood == mood and result.whim == whim
+  claim (result.tail == :tail_plaited) == is_plaited
+
+  // A plait never hides a trick. Its two warnings are in the parts that can still move.
+  claim if is_plaited and not result.is_honest {
+    result.ears.is_warning and result.weight.is_warning
+  }
 
   is_honest = means_well(trust, mood, whim)
 
   // One part may disagree with the other two, so no single sign is enough to go by. If this is 3,
   // they all agree.
-  odd_one = rng.below(4)
-  Offer {
-    trust,
-    mood,
-    whim,
-    is_honest,
-    ears: sign_for(:ears, is_honest == (odd_one == 0), rng.chance(0.5)),
-    tail: sign_for(:tail, is_honest == (odd_one == 1), rng.chance(0.5)),
-    weight: sign_for(:weight, is_honest == (odd_one == 2), rng.chance(0.5)),
-  }
+  var odd_one = rng.below(4)
+
+  // A plaited tail can't warn, so in a trick it has to be the one that disagrees.
+  if is_plaited and not is_honest { odd_one = 1 }
+
+  // The tail is rolled for even if it's plaited, so that a plait doesn't change the luck to come.
+  ears = sign_for(:ears, is_honest == (odd_one == 0), rng.chance(0.5))
+  free_tail = sign_for(:tail, is_honest == (odd_one == 1), rng.chance(0.5))
+  weight = sign_for(:weight, is_honest == (odd_one == 2), rng.chance(0.5))
+  tail = if is_plaited { Sign.tail_plaited } else { free_tail }
+  Offer { trust, mood, whim, is_honest, ears, tail, weight }
 }
 
 // Winning its trust or sweetening its mood never turns an honest offer into a trick.

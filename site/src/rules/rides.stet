@@ -66,7 +66,13 @@ pub fn plan_offer(edit evening: Evening) {
   claim evening.bond == old evening.bond and evening.mood == old evening.mood
 
   whim = evening.rng.below(100)
-  offer = Offer.decide(evening.bond.trust, evening.mood, whim, edit evening.rng)
+  offer = Offer.decide(
+    evening.bond.trust,
+    evening.mood,
+    whim,
+    edit evening.rng,
+    is_plaited: evening.is_plaited,
+  )
   evening.last_offer_ms = evening.elapsed_ms
   evening.player.halt()
   evening.break_off(:sidling(offer))

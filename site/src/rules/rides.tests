@@ -108,3 +108,16 @@ test "until the third trial, an honest ride stays on the beach and offers come n
     expect is_due(Evening { ..evening, elapsed_ms: 12_000 }) == (passes == 3)
   }
 }
+
+test "a plaited kelpie gives an honest ride with its plait on, and the sign is noted" {
+  var evening = Evening { ..Evening.begin(Bond { trust: 65 }, 1), is_plaited: true }
+  wait(edit evening, 10)
+  while not (evening.phase is :sidling(offer) and offer.is_honest) { plan_offer(edit evening) }
+  wait(edit evening, 10)
+  answer(edit evening, true)
+  wait(edit evening, 10)
+  expect evening.phase is :judged(verdict) and verdict.outcome == :carried
+  carry_on(edit evening)
+  expect evening.is_plaited and evening.bond.trust == 71
+  expect evening.bond.known_signs.filter(sign => sign.part == :tail) == [:tail_plaited]
+}

@@ -16,6 +16,7 @@ pub table Sign   | part: Part | is_warning: Bool | title: Str {
   tail_carried   | :tail      | false            | "Tail carried"
   tail_lashing   | :tail      | true             | "Tail lashing"
   tail_clamped   | :tail      | true             | "Tail clamped"
+  tail_plaited   | :tail      | false            | "Tail plaited"
   weight_square  | :weight    | false            | "Standing square"
   weight_resting | :weight    | false            | "Resting a hoof"
   weight_coiled  | :weight    | true             | "Coiled to spring"
@@ -33,13 +34,14 @@ pub table meaning(sign: Sign) -> Str {
   :tail_carried   => "Held out in a steady arch. It's pleased."
   :tail_lashing   => "Whipping about like an eel. It can hardly wait."
   :tail_clamped   => "Tucked between its legs, like a secret."
+  :tail_plaited   => "Neat and still. That's your own work."
   :weight_square  => "Level on all four feet, and going nowhere."
   :weight_resting => "One hind hoof cocked. Nothing bolts like that."
   :weight_coiled  => "Sunk back on its haunches, ready to launch."
   :weight_tipping => "Leaning out and pawing. Half of it has left."
 }
 
-// Picks one of a part's two warnings, or one of its two good signs.
+// Picks one of a part's two warnings, or one of the two good signs that it can make by itself.
 pub table sign_for(part: Part, is_warning: Bool, coin: Bool) -> Sign {
   :ears   | false | false => :ears_pricked
   :ears   | false | true  => :ears_lolling
