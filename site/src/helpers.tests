@@ -64,6 +64,36 @@ pub fn meters_apart(tab: BrowserTab) -> Int {
   scene(tab).words().list()[3].to_int() else panic("The scene gives no distance.")
 }
 
+// Which arrow key leads toward the kelpie, and which away from it.
+pub fn ways(tab: BrowserTab) -> (Str, Str) {
+  if scene(tab).contains("to your left,") { ("left", "right") } else { ("right", "left") }
+}
+
+// Holds a key down for as long as `goes_on` is true.
+pub fn walk_while(tab: BrowserTab, key: Str, goes_on: fn() -> Bool) {
+  tab.key_down(key)
+  expect becomes_true(15s, () => not goes_on())
+  tab.key_up(key)
+}
+
+// Walks up to the kelpie, and does as the advice says until it's a seal.
+pub fn pass_groom(tab: BrowserTab) {
+  (toward, away) = ways(tab)
+  walk_while(tab, toward, () => meters_apart(tab) > 3)
+  tab.press("t")
+  tab.click("Start Groom")
+  tab.press("b")
+  wait(250ms)
+  for _ in 0..3 {
+    walk_while(tab, toward, () => advice(tab).starts_with("Come closer"))
+    expect becomes_true(3s, () => advice(tab).starts_with("It tosses"))
+    walk_while(tab, away, () => advice(tab).starts_with("It tosses"))
+  }
+
+  expect scene(tab) == "The kelpie has become a seal."
+  tab.press("b")
+}
+
 // Walks right until the kelpie is near enough to be asked for a trial.
 pub fn walk_up(tab: BrowserTab) {
   tab.key_down("right")

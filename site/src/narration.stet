@@ -6,6 +6,12 @@ import ./rules/trials { Trial }
 
 // The picture in words, for someone who can't see it.
 pub fn description(evening: Evening) -> Text {
+  is_horse_in_sight = evening.phase is not (:shifted(_, _) | :over(none))
+  if not (evening.is_plaited and is_horse_in_sight) { return happening(evening) }
+  "{happening(evening)} The kelpie's tail is plaited, and tied with a red ribbon."
+}
+
+fn happening(evening: Evening) -> Text {
   kelpie = evening.kelpie
   meters = kelpie.distance_to(evening.player).to_fixed(0)
   side = coaching.side_of(kelpie.position, evening)

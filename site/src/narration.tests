@@ -1,8 +1,11 @@
 import math
+import ./rules/evening { Phase }
 import ./rules/habits { Behavior, Habits }
 import ./rules/kelpie { Kelpie }
+import ./rules/offer
 import ./rules/player { Intent, Player }
 import ./rules/pressure { Pace, Tension }
+import ./rules/rides
 import ./rules/shore
 import ./rules/trials { BestTimes }
 import ./rules/vector { Vector, xy }
@@ -136,4 +139,27 @@ test "a cornered player who's frightening it is told a way out that's open to th
     expect (words.contains("out of room") and words.contains(way_out))
       == not backing_away_teaches(evening)
   })
+}
+
+test "the description tells of the plait just when there's one, on a horse that's in the picture" {
+  var evening = Evening.begin(Bond {}, 1)
+  shown = offer.Offer.decide(50, :curious, 0, edit evening.rng, is_plaited: true)
+  verdict = rides.Verdict { offer: shown, outcome: :crossed }
+  (phase, is_in_sight) = each<(Phase, Bool)>(
+    (:working, true),
+    (:on_trial(:go_behind, 0), true),
+    (:shifted(:groom, 9000), false),
+    (:sidling(shown), true),
+    (:offering(shown), true),
+    (:riding(verdict, Vector {}), true),
+    (:judged(verdict), true),
+    (:leaving, true),
+    (:over(verdict), true),
+    (:over(none), false),
+  )
+
+  is_plaited = each(false, true)
+  words = description(Evening { ..evening, phase, is_plaited })
+  expect words.ends_with(". The kelpie's tail is plaited, and tied with a red ribbon.")
+    == (is_plaited and is_in_sight)
 }

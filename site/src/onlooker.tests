@@ -38,6 +38,9 @@ pub fn is_coat(color: TestColor) -> Bool { color.r > 120 and color.g > 150 and c
 
 pub fn is_weed(color: TestColor) -> Bool { color.g > color.r + 50 and color.g > color.b }
 
+// It's a purer red than the player's plaid.
+pub fn is_ribbon(color: TestColor) -> Bool { color.r > 185 and color.g < 55 and color.b < 60 }
+
 // The lantern warms the front hooves a little.
 fn is_hoof(color: TestColor) -> Bool {
   color.r is 27..=30 and color.g is 38..=40 and color.b is 56..=57

@@ -205,7 +205,8 @@ fn await_offer_at_end(tab: BrowserTab, key: Str) {
 // The width, the height and the pixel ratio.
 const windows = [(320, 320, 2.0), (640, 320, 1.0), (320, 480, 1.5), (960, 540, 1.0)]
 
-// Refuses offers until every sign but the plait has been read from the picture, in each of the windows.
+// Refuses offers until every sign but the plait has been read from the picture, in each of the
+// windows.
 fn read_every_sign(key: Str, facing: F64) {
   tab = open_game()
 
@@ -215,7 +216,8 @@ fn read_every_sign(key: Str, facing: F64) {
     "kelpie",
     `{"trust":100,"habits":{"approach":80,"stand":80,"accept_brush":80},` + all_passed + "}",
   )
-  var unseen: List<Text> = Sign.all.filter(sign => sign != :tail_plaited).map(sign => "{sign.title}")
+  var unseen: List<Text> =
+    Sign.all.filter(sign => sign != :tail_plaited).map(sign => "{sign.title}")
   while not unseen.is_empty() {
     await_offer_at_end(tab, key)
     shown = signs_shown(tab)

@@ -23,7 +23,7 @@ fn pose_in(evening: Evening) -> Pose {
     else => Pose {}
   }
 
-  pose.moving(evening.kelpie.velocity.length())
+  Pose { ..pose.moving(evening.kelpie.velocity.length()), plait: F64(Int(evening.is_plaited)) }
 }
 
 pub fn Creature.follow(edit self, evening: Evening, time: F64, seconds: F64) {

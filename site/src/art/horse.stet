@@ -154,19 +154,31 @@ fn Horse.tail(self) {
   }
 }
 
-// The plait goes over the hind legs, so that no stride hides it. Its ribbon is larger than life, and
-// has a pale edge, so that it shows in a small window and against any sky.
+// The plait goes over the hind legs, so that no stride hides it. Its ribbon is larger than life,
+// and has a pale edge, so that it shows in a small window and against any sky.
 fn Horse.plait(self) {
   knots = @bones.plait()
   end = knots[knots.size - 1]
   for spread in [-1.0, 1.0, 0.0] {
-    paint.frond(@pen, [end, end + xy(4.0 * spread, 13.0), end + xy(5.0 * spread, 27.0)], 5.0, weed[1])
+    paint.frond(
+      @pen,
+      [end, end + xy(4.0 * spread, 13.0), end + xy(5.0 * spread, 27.0)],
+      5.0,
+      weed[1],
+    )
   }
 
   paint.line(@pen, knots, 16.0, weed[0])
   for index, knot in knots {
     side = if index % 2 == 0 { 1.0 } else { -1.0 }
-    paint.oval(@pen, knot + xy(2.0 * side, 0.0), 9.5, 5.0, if side > 0.0 { "#5cc79f" } else { weed[2] }, tilt: -0.6 * side)
+    paint.oval(
+      @pen,
+      knot + xy(2.0 * side, 0.0),
+      9.5,
+      5.0,
+      if side > 0.0 { "#5cc79f" } else { weed[2] },
+      tilt: -0.6 * side,
+    )
   }
 
   @pen.save()

@@ -117,5 +117,6 @@ pub fn Skeleton.tail(self, spread: F64) -> List<Vector> {
 // clear the rump, and then straight down.
 pub fn Skeleton.plait(self) -> List<Vector> {
   root = @body(resting_dock)
-  [root, root + xy(-12.0, 2.0)] + List.filled_by(7, knot => root + xy(-22.0, 11.0 + 11.0 * F64(knot)))
+  [root, root + xy(-12.0, 2.0)]
+    + List.filled_by(7, knot => root + xy(-22.0, 11.0 + 11.0 * F64(knot)))
 }

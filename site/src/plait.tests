@@ -1,0 +1,99 @@
+// These groom the kelpie on the page, and look for its ribbon on the canvas.
+import test_tabs { BoundingBox, BrowserTab, becomes_true, css, wait }
+import ./helpers { advice, go_to_shore, open_game, pass_groom, progress, scene, walk_while }
+import ./onlooker { is_ribbon }
+
+with test_tabs
+
+const plait_words = "The kelpie's tail is plaited, and tied with a red ribbon."
+
+fn on_shore(approach: Int = 20) -> BrowserTab {
+  tab = open_game()
+  tab.resize(320, 320)
+  habits = `{"stand":85,"accept_brush":85,"approach":` + "{approach}}"
+  tab.store(:local, "kelpie", `{"trust":60,"habits":` + habits + "}")
+  go_to_shore(tab)
+  tab
+}
+
+// Whether the ribbon is anywhere on the kelpie's side of a window 320 pixels high. If it is, it has
+// to be at least five pixels across, with nothing on the page in front of it.
+fn shows_ribbon(tab: BrowserTab, side: Str) -> Bool {
+  half = tab.bounding_box(css("#stage")).width / 2.0
+  for y in reverse 80..170 by 3 {
+    for out in 0..half.to_int_clamped() - 5 by 5 {
+      x = if side == "left" { half - F64(out) } else { half + F64(out) }
+      if not [x, x + 4.0].all(at => is_ribbon(tab.color_at(css("#stage"), at, F64(y)))) { continue }
+      around = BoundingBox { x: x - 8.0, y: F64(y) - 8.0, width: 20.0, height: 16.0 }
+      expect not tab.bounding_boxes(css("main :not(#stage)")).any(cover => cover.overlaps(around))
+      return true
+    }
+  }
+
+  false
+}
+
+// The picture and its description have to agree.
+fn is_plaited(tab: BrowserTab, side: Str = "right") -> Bool {
+  is_told = scene(tab).ends_with(plait_words)
+  expect shows_ribbon(tab, side) == is_told
+  is_told
+}
+
+test "after the seal its ribbon is in plain sight, facing either way, in the smallest windows" {
+  set_time_limit(5m)
+  side = each("right", "left")
+  tab = open_game()
+  tab.resize(320, 320)
+  tab.store(:local, "kelpie", `{"trust":60,"habits":{"stand":85,"accept_brush":85}}`)
+  tab.click("Go down to the shore")
+
+  // If the player strides off to the right, it comes ashore on their left.
+  if side == "left" {
+    tab.press("3")
+    tab.key_down("right")
+    wait(5s)
+    tab.key_up("right")
+    tab.press("2")
+  }
+
+  expect becomes_true(10s, () => scene(tab).contains("to your {side},"))
+  expect not is_plaited(tab, side: side)
+  pass_groom(tab)
+  expect not is_plaited(tab, side: side)
+  wait(3s)
+  for width in [320, 640] {
+    tab.resize(width, 320)
+    wait(250ms)
+    expect is_plaited(tab, side: side)
+  }
+
+  tab.resize(800, 600)
+  expect progress(tab) == ["65", "20", "85", "85"]
+  tab.reload()
+  tab.resize(320, 320)
+  go_to_shore(tab)
+  expect not is_plaited(tab)
+}
+
+test "the otter has no ribbon, the horse that follows has, and a bolt shakes it out" {
+  set_time_limit(5m)
+  tab = on_shore(approach: 100)
+  pass_groom(tab)
+  wait(3s)
+  tab.press("t")
+  tab.click("Start Lead")
+  expect is_plaited(tab)
+  tab.press("1")
+  walk_while(tab, "left", () => scene(tab).contains("next mark"))
+  expect scene(tab) == "The kelpie has become an otter." and not is_plaited(tab)
+  wait(3s)
+  expect is_plaited(tab)
+
+  tab.press("space")
+  tab.press("3")
+  walk_while(tab, "right", () => scene(tab).contains("meters"))
+  expect advice(tab).starts_with("That was too much.") and not is_plaited(tab)
+  expect becomes_true(15s, () => scene(tab).contains("meters"))
+  expect not is_plaited(tab)
+}
