@@ -79,21 +79,22 @@ table ears_by(upright: Seen, drooping: Seen, flat: Seen) -> Sign? {
   _         | _       | _       => none
 }
 
-table tail_by(hanging: Seen, arched: Seen, flung: Seen, tucked: Seen) -> Sign? {
-  :steady | :absent | :absent   | :absent => :tail_loose
-  :absent | :steady | :absent   | :absent => :tail_carried
-  :absent | :absent | :fleeting | :absent => :tail_lashing
-  :absent | :absent | :absent   | :steady => :tail_clamped
-  _       | _       | _         | _       => none
+table tail_by(hanging: Seen, arched: Seen, flung: Seen, tucked: Seen, ribbon: Seen) -> Sign? {
+  :steady | :absent | :absent   | :absent | :absent => :tail_loose
+  :absent | :steady | :absent   | :absent | :absent => :tail_carried
+  :absent | :absent | :fleeting | :absent | :absent => :tail_lashing
+  :absent | :absent | :absent   | :steady | :absent => :tail_clamped
+  _       | :absent | :absent   | _       | :steady => :tail_plaited
+  _       | _       | _         | _       | _       => none
 }
 
 // Watches for a second, and gives the ears, the tail and the weight, or as many as it can make out.
 pub fn Onlooker.signs(self) -> List<Sign> {
-  // These keep clear of the foam behind it, from 82 to 108 centimeters up, which is as pale as a
-  // coat.
+  // These keep clear of the foam behind it, from 82 to 108 centimeters up, and of the ribbon's
+  // edge. Both are as pale as a coat.
   weight = weight_by(
     is_coat(@color_at(xy(-40.0, -140.0))),
-    is_coat(@color_at(xy(-98.0, -74.0))),
+    is_coat(@color_at(xy(-103.0, -77.0))),
     is_hoof(@color_at(xy(-53.0, -15.0))),
     is_hoof(@color_at(xy(50.0, -4.0))),
     is_coat(@color_at(xy(92.0, -80.0))),
@@ -102,16 +103,17 @@ pub fn Onlooker.signs(self) -> List<Sign> {
   (poll, root) = landmarks(weight)
   ear_spots = [xy(-4.0, -11.0), xy(14.0, -4.0), xy(-21.0, 4.0)]
   tail_spots = [xy(-26.0, 62.0), xy(-22.0, -20.0), xy(-25.0, -6.0), xy(-12.0, 35.0)]
-  var ears = [0; 3], tail = [0; 4]
+  var ears = [0; 3], tail = [0; 4], ribbon = 0
   for _ in 0..frames_a_second {
     wait(1s / frames_a_second)
     for at, spot in ear_spots { ears[at] += Int(is_coat(@color_at(poll + spot))) }
     for at, spot in tail_spots { tail[at] += Int(is_weed(@color_at(root + spot))) }
+    ribbon += Int(is_ribbon(@color_at(root + xy(-22.0, 77.0))))
   }
 
   [
     ears_by(seen(ears[0]), seen(ears[1]), seen(ears[2])),
-    tail_by(seen(tail[0]), seen(tail[1]), seen(tail[2]), seen(tail[3])),
+    tail_by(seen(tail[0]), seen(tail[1]), seen(tail[2]), seen(tail[3]), seen(ribbon)),
     some(weight),
   ].filter_map(sign => sign)
 }

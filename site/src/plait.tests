@@ -1,6 +1,8 @@
 // These groom the kelpie on the page, and look for its ribbon on the canvas.
-import test_tabs { BoundingBox, BrowserTab, becomes_true, css, wait }
-import ./helpers { advice, go_to_shore, open_game, pass_groom, progress, scene, walk_while }
+import test_tabs { BoundingBox, BrowserTab, becomes_true, css, role, wait }
+import ./helpers {
+  advice, await_offer, go_to_shore, open_game, pass_groom, progress, scene, signs_shown, walk_while,
+}
 import ./onlooker { is_ribbon }
 
 with test_tabs
@@ -96,4 +98,44 @@ test "the otter has no ribbon, the horse that follows has, and a bolt shakes it 
   expect advice(tab).starts_with("That was too much.") and not is_plaited(tab)
   expect becomes_true(15s, () => scene(tab).contains("meters"))
   expect not is_plaited(tab)
+}
+
+fn noted_tails(tab: BrowserTab) -> List<Text> {
+  tab.click("Notebook")
+  tab.click(role(:tab, "Signs"))
+  expect is_ribbon(tab.color_at(css("[aria-label=Tail] canvas"), 45.0, 59.0))
+  tab.texts(css("[aria-label=Tail] h3"))
+}
+
+test "it gives an honest ride plaited, and the card and the notebook picture the plait" {
+  set_time_limit(5m)
+  tab = open_game()
+
+  // The dice of the third evening give the offer that this needs.
+  for _ in 0..2 {
+    tab.click("Go down to the shore")
+    tab.reload()
+  }
+
+  tab.resize(320, 320)
+  tab.store(:local, "kelpie", `{"trust":95,"habits":{"stand":85,"accept_brush":85}}`)
+  go_to_shore(tab)
+  pass_groom(tab)
+  await_offer(tab)
+  shown: List<Text> = ["Ears pricked", "Tail plaited", "Standing square"]
+  expect signs_shown(tab) == shown
+  tab.click("Climb on")
+  wait(1s)
+  expect scene(tab).starts_with("You are riding the kelpie.") and is_plaited(tab)
+
+  expect becomes_true(10s, () => tab.is_visible("An honest ride"))
+  tab.resize(800, 600)
+  wait(1s)
+  expect tab.texts(css(".sign h3")) == shown and tab.count(css(".ominous")) == 0
+  expect tab.texts(css(".sign p"))[1] == "Neat and still. That's your own work."
+  expect tab.has_text(css(".reckoning"), "It showed no warnings.")
+  expect is_ribbon(tab.color_at(css(".sign:nth-child(2) canvas"), 45.0, 59.0))
+  expect noted_tails(tab) == ["Tail plaited"]
+  tab.reload()
+  expect noted_tails(tab) == ["Tail plaited"]
 }

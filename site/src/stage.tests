@@ -2,8 +2,8 @@
 import test_tabs { BoundingBox, BrowserTab, TestColor, becomes_true, css, role, wait }
 import ./art/camera { Camera }
 import ./helpers {
-  advice, all_passed, await_offer, go_to_shore, is_warning, meters_apart, open_game, press_on_it,
-  progress, scene, schooled_save, signs_shown, walk_up,
+  advice, all_passed, await_offer, go_to_shore, is_warning, meters_apart, open_game, pass_groom,
+  press_on_it, progress, scene, schooled_save, signs_shown, walk_up,
 }
 import ./onlooker { Onlooker, is_coat, is_weed }
 import ./rules/bond { Bond }
@@ -184,20 +184,33 @@ fn offer_at_end(facing: F64) -> Evening {
   evening
 }
 
-// Waits for the next offer. Each time that an evening begins, it strides off by holding `key`.
+fn stride_to_end(tab: BrowserTab, key: Str) {
+  tab.press("3")
+  tab.key_down(key)
+  wait(6s)
+  tab.key_up(key)
+}
+
+// If there's an evening to begin, this begins it, and strides off by holding `key`.
+fn begins_evening(tab: BrowserTab, key: Str) -> Bool {
+  for start in ["Go down to the shore", "Come back tomorrow"] {
+    if not tab.is_visible(start) { continue }
+    tab.click(start)
+    stride_to_end(tab, key)
+    return true
+  }
+
+  false
+}
+
+fn can_answer(tab: BrowserTab) -> Bool { tab.is_visible("Climb on") and tab.is_enabled("Climb on") }
+
+// Waits for the next offer, through as many evenings as that takes.
 fn await_offer_at_end(tab: BrowserTab, key: Str) {
   tab.resize(320, 320)
   tab.set_frame_rate(4)
-  while not (tab.is_visible("Climb on") and tab.is_enabled("Climb on")) {
-    for start in ["Go down to the shore", "Come back tomorrow"] {
-      if not tab.is_visible(start) { continue }
-      tab.click(start)
-      tab.press("3")
-      tab.key_down(key)
-      wait(6s)
-      tab.key_up(key)
-    }
-
+  while not can_answer(tab) {
+    _ = begins_evening(tab, key)
     wait(1s)
   }
 }
@@ -205,38 +218,50 @@ fn await_offer_at_end(tab: BrowserTab, key: Str) {
 // The width, the height and the pixel ratio.
 const windows = [(320, 320, 2.0), (640, 320, 1.0), (320, 480, 1.5), (960, 540, 1.0)]
 
-// Refuses offers until every sign but the plait has been read from the picture, in each of the
-// windows.
-fn read_every_sign(key: Str, facing: F64) {
+// A gentle kelpie offers most often.
+fn open_gentle_game() -> BrowserTab {
   tab = open_game()
-
-  // A gentle kelpie offers most often.
   tab.store(
     :local,
     "kelpie",
     `{"trust":100,"habits":{"approach":80,"stand":80,"accept_brush":80},` + all_passed + "}",
   )
-  var unseen: List<Text> =
-    Sign.all.filter(sign => sign != :tail_plaited).map(sign => "{sign.title}")
+  tab
+}
+
+// Refuses the offer that's showing. If it has an unseen sign, all three are first read from the
+// picture, in each of the windows.
+fn read_and_refuse(tab: BrowserTab, facing: F64, edit unseen: List<Text>) {
+  shown = signs_shown(tab)
+  if shown.any(title => unseen.has(title)) {
+    // The camera is given time to come to rest.
+    wait(2s)
+    tab.set_frame_rate(onlooker.frames_a_second)
+    for (width, height, pixel_ratio) in windows {
+      tab.resize(width, height, pixel_ratio: pixel_ratio)
+      wait(250ms)
+      expect Onlooker(tab, offer_at_end(facing)).signs().map(sign => "{sign.title}") == shown
+    }
+  }
+
+  unseen.retain(title => not shown.has(title))
+  tab.press("n")
+  is_trick = shown.count(title => is_warning(title)) >= 2
+  expect tab.is_visible(if is_trick { "You saw through it" } else { "It meant it" })
+  tab.click("Carry on")
+}
+
+fn titles(is_wanted: fn(Sign) -> Bool) -> List<Text> {
+  Sign.all.filter(sign => is_wanted(sign)).map(sign => "{sign.title}")
+}
+
+// Refuses offers until every sign but the plait has been read.
+fn read_every_sign(key: Str, facing: F64) {
+  tab = open_gentle_game()
+  var unseen = titles(sign => sign != :tail_plaited)
   while not unseen.is_empty() {
     await_offer_at_end(tab, key)
-    shown = signs_shown(tab)
-    if shown.any(title => unseen.has(title)) {
-      // The camera is given time to come to rest.
-      wait(2s)
-      tab.set_frame_rate(onlooker.frames_a_second)
-      for (width, height, pixel_ratio) in windows {
-        tab.resize(width, height, pixel_ratio: pixel_ratio)
-        wait(250ms)
-        expect Onlooker(tab, offer_at_end(facing)).signs().map(sign => "{sign.title}") == shown
-      }
-    }
-
-    unseen.retain(title => not shown.has(title))
-    tab.press("n")
-    is_trick = shown.count(title => is_warning(title)) >= 2
-    expect tab.is_visible(if is_trick { "You saw through it" } else { "It meant it" })
-    tab.click("Carry on")
+    read_and_refuse(tab, facing, edit unseen)
   }
 }
 
@@ -248,6 +273,45 @@ test "an unplaited kelpie's twelve signs are in plain sight when it faces left" 
 test "an unplaited kelpie's twelve signs are in plain sight when it faces right" {
   set_time_limit(10m)
   read_every_sign("right", 1.0)
+}
+
+// Grooms it each evening, and refuses offers until the plait has been read beside every sign of the
+// ears and the weight.
+fn read_plaited_signs(key: Str, facing: F64) {
+  tab = open_gentle_game()
+  var unseen = titles(sign => sign.part != :tail)
+  while not unseen.is_empty() {
+    tab.resize(320, 320)
+    tab.set_frame_rate(4)
+    if begins_evening(tab, key) {
+      tab.press("2")
+      expect becomes_true(10s, () => scene(tab).contains("meters"))
+      pass_groom(tab)
+
+      // The offer that waited for the trial comes before there's time to get back to the end.
+      await_offer(tab)
+      tab.press("n")
+      tab.click("Carry on")
+      stride_to_end(tab, key)
+    }
+
+    if can_answer(tab) {
+      expect signs_shown(tab)[1] == "Tail plaited"
+      read_and_refuse(tab, facing, edit unseen)
+    }
+
+    wait(1s)
+  }
+}
+
+test "a plait is in plain sight when it faces left, and hides no other sign" {
+  set_time_limit(10m)
+  read_plaited_signs("left", -1.0)
+}
+
+test "a plait is in plain sight when it faces right, and hides no other sign" {
+  set_time_limit(10m)
+  read_plaited_signs("right", 1.0)
 }
 
 const gold = TestColor { r: 255, g: 210, b: 63, a: 255 }
