@@ -87,3 +87,37 @@ test "through any trial and its shape, in any window, neither head is behind the
     }
   }
 }
+
+// The corners of a box round the ribbon.
+fn ribbon(scene: Scene, evening: Evening) -> List<Vector> {
+  knot = scene.creature.bones.plait().last() else panic("A plait has knots.")
+  [xy(-23.0, -14.0), xy(23.0, -14.0), xy(-23.0, 22.0), xy(23.0, 22.0)].map(corner => {
+    point = knot + corner
+    pixel_at(scene, evening.kelpie.position, xy(point.x * scene.creature.facing, point.y))
+  })
+}
+
+test "wherever the two go at work, the ribbon is in the window, and clear of the panel and the buttons" (
+  seed: u16,
+  habits: Habits,
+  walks: Walks,
+) {
+  window = xy(each(320.0, 640.0, 1280.0), each(320.0, 501.0, 720.0))
+  panel = each(xy(255.0, 52.0), largest_panel(window))
+  tools = if window.x <= 640.0 { xy(window.x - 46.0, 78.0) } else { xy(window.x - 162.0, 44.0) }
+  var evening = Evening { ..Evening.begin(Bond { trust: 100, habits }, seed), is_plaited: true }
+  var scene = Scene(evening, window)
+  for walk in walks {
+    direction = xy(F64(walk.along), F64(walk.inland))
+    for _ in 0..walk.frames {
+      _ = evening.advance(Intent { direction, pace: walk.pace, is_looking: walk.is_looking }, 50)
+      scene.follow(evening, window, none, panel, 0.05)
+      if evening.phase != :working { continue }
+      for pixel in ribbon(scene, evening) {
+        expect 0.0 < pixel.x < window.x and 0.0 < pixel.y < window.y
+        expect pixel.x > panel.x or pixel.y > panel.y
+        expect pixel.x < tools.x or pixel.y > tools.y
+      }
+    }
+  }
+}

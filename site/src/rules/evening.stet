@@ -431,3 +431,21 @@ fn Evening.bolt(edit self) {
   @kelpie.face(@kelpie.position * 2.0 - @player.position)
   @break_off(:bolting)
 }
+
+// A plait changes no habit, and neither trust nor mood: any moment leaves them the same with one as
+// without. The game never calls this, which is only here to be proved.
+pub fn plait_is_for_looks(evening: Evening, intent: Intent, ms: Int) -> Bool {
+  require ms > 0
+  claim result
+
+  var plaited = Evening { ..evening, is_plaited: true }
+  var plain = Evening { ..evening, is_plaited: false }
+  _ = plaited.advance(intent, ms)
+  _ = plain.advance(intent, ms)
+  prove plaited.bond == plain.bond and plaited.mood == plain.mood by {
+    unfold Evening.advance
+    cases evening.phase
+  }
+
+  plaited.bond == plain.bond and plaited.mood == plain.mood
+}

@@ -308,3 +308,56 @@ test "whatever the player does in a trial, it ends in time, and its end isn't a 
   for _ in 0..30 { _ = evening.step(intents.pop() else Intent {}) }
   expect evening.bond.habits == habits and evening.lessons == []
 }
+
+// All that bears on play, which leaves out the plait and the signs that it changes.
+data Gist {
+  bond: Bond,
+  mood: Mood,
+  phase: Phase,
+  kelpie: Kelpie,
+  player: Player,
+  tension: Tension,
+  next_roll: Int,
+}
+
+fn Evening.gist(self) -> Gist {
+  var fixed = random.new(0), dice = copy @rng
+  phase: Phase = match @phase {
+    :sidling(shown) => :sidling(Offer.decide(shown.trust, shown.mood, shown.whim, edit fixed))
+    :offering(shown) => :offering(Offer.decide(shown.trust, shown.mood, shown.whim, edit fixed))
+    else => @phase
+  }
+
+  bond = Bond { ..@bond, known_signs: [] }
+  Gist {
+    bond,
+    mood: @mood,
+    phase,
+    kelpie: @kelpie,
+    player: @player,
+    tension: @tension,
+    next_roll: dice.below(1_000_000),
+  }
+}
+
+test "whatever the player does, a whole evening goes the same way with a plait as without" (
+  seed: u16,
+  trust: temper.Trust,
+  habits: Habits,
+  moves: Moves,
+  trial: Trial?,
+) {
+  var plain = after_moves(seed, trust, habits, moves)
+  var plaited = Evening { ..plain, is_plaited: true }
+  var intents = moves.flat_map(move => List.filled(move.moments, move.intent())).reversed()
+  while plain.phase is not :over(_) {
+    intent = intents.pop() else Intent {}
+    if trial is some(asked) and not intents.is_empty() {
+      attempts.start(edit plain, asked)
+      attempts.start(edit plaited, asked)
+    }
+
+    expect plaited.step(intent) == plain.step(intent)
+    expect plaited.gist() == plain.gist()
+  }
+}

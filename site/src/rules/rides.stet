@@ -118,8 +118,11 @@ pub fn answer(edit evening: Evening, is_accepted: Bool) {
   claim evening.bond.habits == old evening.bond.habits
   claim evening.tension == old evening.tension
 
-  // No answer makes a plait or undoes one.
-  claim evening.is_plaited == old evening.is_plaited
+  // No answer makes a plait or undoes one, and a plait has no say in what the answer earns.
+  claim evening.is_plaited == old evening.is_plaited and evening.mood == old evening.mood
+  claim if old evening.phase is :offering(_) and evening.phase.verdict() is some(verdict) {
+    evening.bond.trust == (old evening.bond.trust + Int(verdict.outcome.trust_change)).clamp(0, 100)
+  }
 
   :offering(offer) = evening.phase else return
   if not awaits_answer(evening) { return }
