@@ -20,9 +20,9 @@ fn on_shore(approach: Int = 20) -> BrowserTab {
 
 // Whether the ribbon is anywhere on the kelpie's side of a window 320 pixels high. If it is, it has
 // to be at least five pixels across, with nothing on the page in front of it.
-fn shows_ribbon(tab: BrowserTab, side: Str) -> Bool {
+fn shows_ribbon(tab: BrowserTab, side: Str, above: Int = 170) -> Bool {
   half = tab.bounding_box(css("#stage")).width / 2.0
-  for y in reverse 80..170 by 3 {
+  for y in reverse 80..above by 3 {
     for out in 0..half.to_int_clamped() - 5 by 5 {
       x = if side == "left" { half - F64(out) } else { half + F64(out) }
       if not [x, x + 4.0].all(at => is_ribbon(tab.color_at(css("#stage"), at, F64(y)))) { continue }
@@ -98,6 +98,25 @@ test "the otter has no ribbon, the horse that follows has, and a bolt shakes it 
   expect advice(tab).starts_with("That was too much.") and not is_plaited(tab)
   expect becomes_true(15s, () => scene(tab).contains("meters"))
   expect not is_plaited(tab)
+}
+
+test "the ribbon still shows when long advice pushes the tag up over a rearing kelpie's legs" {
+  set_time_limit(5m)
+  tab = open_game()
+  tab.resize(320, 320)
+  tab.store(:local, "kelpie", `{"trust":95,"habits":{"stand":85,"accept_brush":85,"rear":60}}`)
+  go_to_shore(tab)
+  pass_groom(tab)
+  wait(3s)
+  tab.press("t")
+  tab.click("Start Stay")
+  tab.press("space")
+  expect becomes_true(20s, () => advice(tab).starts_with("Failed: its attention ran out"))
+  wait(2s)
+  expect advice(tab).ends_with("would reward it for rearing.")
+
+  // The tag's top is at row 143.
+  expect shows_ribbon(tab, "right", above: 140)
 }
 
 fn noted_tails(tab: BrowserTab) -> List<Text> {

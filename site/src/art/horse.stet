@@ -154,8 +154,8 @@ fn Horse.tail(self) {
   }
 }
 
-// The plait goes over the hind legs, so that no stride hides it. Its ribbon is larger than life,
-// and has a pale edge, so that it shows in a small window and against any sky.
+// The plait goes over the hind legs, so that no stride hides it. Its ribbon is tied at the top as
+// well as the end, since the loch or the tag may cover the end.
 fn Horse.plait(self) {
   knots = @bones.plait()
   end = knots[knots.size - 1]
@@ -181,8 +181,15 @@ fn Horse.plait(self) {
     )
   }
 
+  @ribbon(knots[2], 0.65)
+  @ribbon(end, 1.0)
+}
+
+// It's larger than life, and has a pale edge, so that it shows in a small window and in the dark.
+fn Horse.ribbon(self, knot: Vector, size: F64) {
   @pen.save()
-  @pen.translate(end.x, end.y)
+  @pen.translate(knot.x, knot.y)
+  @pen.scale(size, size)
   @pen.stroke_style = "#ffe3d6"
   @pen.line_width = 2.4
   @pen.stroke(Path2D(bow))
