@@ -1,5 +1,8 @@
 // Steps that the page tests share.
+import json
 import test_tabs { BrowserTab, becomes_true, css, open_blank_tab, wait }
+import ./rules/bond { Bond }
+import ./rules/habits { Habits }
 
 // A small window and few frames keep the tests quick.
 pub fn open_game() -> BrowserTab {
@@ -21,6 +24,11 @@ pub fn advice(tab: BrowserTab) -> Text { tab.texts(css(".advice")).join("") }
 
 // Trust, and then the three lessons.
 pub fn progress(tab: BrowserTab) -> List<Text> { tab.texts(css(".progress dd")) }
+
+// The panel leaves out the vices, but every lesson is saved as it's learned.
+pub fn saved_habits(tab: BrowserTab) -> Habits {
+  json.decode<Bond>(tab.stored(:local, "kelpie") else panic("Nothing is saved.")).habits
+}
 
 // Looks at the kelpie, and walks up until it's felt.
 pub fn press_on_it(tab: BrowserTab) {
@@ -67,6 +75,12 @@ pub fn meters_apart(tab: BrowserTab) -> Int {
 // Which arrow key leads toward the kelpie, and which away from it.
 pub fn ways(tab: BrowserTab) -> (Str, Str) {
   if scene(tab).contains("to your left,") { ("left", "right") } else { ("right", "left") }
+}
+
+pub fn hold_key(tab: BrowserTab, key: Str, time: Duration) {
+  tab.key_down(key)
+  wait(time)
+  tab.key_up(key)
 }
 
 // Holds a key down for as long as `goes_on` is true.
