@@ -81,7 +81,7 @@ fn working_advice(evening: Evening) -> Text {
   }
 
   if evening.nerves() == :pressed {
-    if evening.player.heading(evening.kelpie.position) == :away {
+    if evening.player.is_giving_ground(evening.kelpie.position) {
       return "The ring won't fill until you stop giving ground."
     }
 

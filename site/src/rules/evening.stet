@@ -143,12 +143,22 @@ pub fn Evening.taught(self, behavior: Behavior) -> Int {
 // The pressure that the player puts on the kelpie now.
 pub spec fn Evening.pressure_now(self) -> Pressure { @kelpie.sense(@player).pressure() }
 
-// The player's stance once they've followed `intent` for a moment, if the kelpie stays where it is.
-pub spec fn Evening.stance_after(self, intent: Intent, ms: Int) -> Stance {
+// The player once they've followed `intent` for a moment.
+spec fn Evening.player_after(self, intent: Intent, ms: Int) -> Player {
   var player = @player
   holds_brush = intent.holds_brush and @bond.allows_brush()
   player.walk(Intent { ..intent, holds_brush }, @kelpie.position, F64(ms) / 1000.0)
-  @kelpie.sense(player)
+  player
+}
+
+// Their stance then, if the kelpie stays where it is.
+pub spec fn Evening.stance_after(self, intent: Intent, ms: Int) -> Stance {
+  @kelpie.sense(@player_after(intent, ms))
+}
+
+// Whether that moment's step takes them farther from it, by more than a rounding error.
+spec fn Evening.goes_farther(self, intent: Intent, ms: Int) -> Bool {
+  @kelpie.distance_to(@player_after(intent, ms)) > @kelpie.distance_to(@player) + 1e-12
 }
 
 // What a moment of `intent` makes of a trial's step, once both of them have moved.
@@ -167,6 +177,7 @@ pub fn Evening.advance(edit self, intent: Intent, ms: Int) -> Lesson? {
   spec stance = (old self).stance_after(intent, ms)
   spec felt = stance.pressure()
   spec is_on_trial = old @phase is :on_trial(_, _)
+  spec keeps_retreating = old @player.is_retreating and (old self).goes_farther(intent, ms)
   spec has_eased_off = eases_off(old @tension, (old self).pressure_now(), felt)
 
   // Releasing pressure strengthens only the behavior happening at that moment.
@@ -191,10 +202,11 @@ pub fn Evening.advance(edit self, intent: Intent, ms: Int) -> Lesson? {
     == (old @phase == :working and old @tension.held_ms >= 1500 and has_eased_off)
 
   // The hold builds for as long as the kelpie feels pressure that isn't eased, and at no other
-  // time. Backing away starts it again, unless it's already whole. Only the player's own moves
+  // time. Giving ground starts it again, unless it's already whole. Only the player's own moves
   // during that hold count toward a fall.
+  spec gives_ground = stance.heading == :away or keeps_retreating
   spec is_holding =
-    felt >= 30 and not has_eased_off and (stance.heading != :away or old @tension.held_ms >= 1500)
+    felt >= 30 and not has_eased_off and (not gives_ground or old @tension.held_ms >= 1500)
   claim if old @phase == :working and @phase == :working and is_holding {
     @tension.held_ms == min(old @tension.held_ms + ms, 1500)
       and @tension.slack == max(0, old @tension.slack + (old self).pressure_now() - felt)
@@ -208,6 +220,17 @@ pub fn Evening.advance(edit self, intent: Intent, ms: Int) -> Lesson? {
   // neither makes one nor keeps the one that has just taught.
   claim if stance.heading == :away and @tension.is_ready() {
     (old @tension).is_ready() and result is none
+  }
+
+  // A retreat lasts from a lesson until a step that goes no farther, or the halt for an offer. It
+  // begins with no hold and never makes one, whatever the kelpie makes of its steps.
+  claim if old @phase is :working | :on_trial(_, _) | :arriving | :bolting | :leaving {
+    @player.is_retreating
+      == ((result is not none or keeps_retreating) and @phase is not :sidling(_))
+  }
+
+  claim if result is not none or (keeps_retreating and old @tension.held_ms == 0) {
+    @tension.held_ms == 0
   }
 
   // The player gets time to teach, since only a fright, the dark or an offer stops the work.
@@ -368,9 +391,9 @@ pub fn Evening.break_off(edit self, phase: Phase) {
 fn Evening.work(edit self, intent: Intent, ms: Int) -> Lesson? {
   before = @kelpie.sense(@player).pressure()
   @walk(intent, F64(ms) / 1000.0)
-  stance = @kelpie.sense(@player)
-  after = stance.pressure()
-  lesson = if @tension.feel(before, after, stance.heading, ms) { some(@learn()) } else { none }
+  after = @kelpie.sense(@player).pressure()
+  is_release = @tension.feel(before, after, @player.is_giving_ground(@kelpie.position), ms)
+  lesson = if is_release { some(@learn()) } else { none }
 
   is_between_bouts = @kelpie.bout_left_ms <= ms
   @kelpie.act(@bond.habits, @nerves(), @player, ms, edit @rng)
@@ -414,6 +437,7 @@ fn Evening.learn(edit self) -> Lesson {
   lesson = Lesson { behavior, gain: @bond.habits.reinforce(behavior, earlier) }
   @lessons.push(lesson)
   @last_lesson_ms = @elapsed_ms
+  @player.is_retreating = true
   if behavior.is_lesson {
     if earlier < 5 { @bond.change_trust(1) }
     if @lessons.count(other => other.behavior.is_lesson) % 6 == 0 {

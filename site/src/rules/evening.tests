@@ -253,6 +253,42 @@ test "creeping away for five seconds teaches once, for what it was doing at the 
   expect evening.lessons == [Lesson { behavior: doing, gain: 8 }]
 }
 
+// They're told to ease off at the start, and creep away diagonally until they meet an edge.
+fn creeping_to_an_edge(x: F64, inland: F64) -> (Evening, Intent) {
+  var evening = at_work(:stand, bond: Bond { trust: 60 })
+  evening.kelpie.position = xy(x, 2.15 - inland * 0.75)
+  evening.player.position = xy(x + 0.1, 2.15 + inland * 1.5)
+  evening.run(stare, 2000)
+  (evening, Intent { ..stare, pace: :creep, direction: xy(1.0, inland) })
+}
+
+test "a retreat along either edge teaches once, and a new hold builds once it stops" {
+  (start, slant) = creeping_to_an_edge(0.0, each(-1.0, 1.0))
+  var evening = start
+  evening.run(slant, 6000)
+  expect evening.lessons.size == 1 and evening.tension.held_ms == 0
+  evening.run(stare, 1480)
+  expect not evening.tension.is_ready()
+  evening.run(stare, 20)
+  expect evening.tension.is_ready()
+}
+
+test "a corner ends a retreat, though the keys are still held" {
+  (start, slant) = creeping_to_an_edge(10.0, each(-1.0, 1.0))
+  var evening = start
+  while evening.player.position.x < 11.0 { evening.run(slant, 20) }
+  expect evening.lessons.size == 1 and evening.tension.held_ms == 0
+  evening.run(slant, 1500)
+  expect evening.tension.is_ready()
+}
+
+test "with no lesson before it, creeping along an edge still builds a hold" {
+  var evening = at_work(:stand, bond: Bond { trust: 60 })
+  evening.player.position = xy(0.6, 4.0)
+  evening.run(Intent { ..stare, pace: :creep, direction: xy(1.0, 1.0) }, 1500)
+  expect evening.tension.is_ready()
+}
+
 test "the next hold is counted from when the player stops giving ground" {
   (still_ms, lessons) = each((1400, 1), (1480, 1), (1500, 2), (1600, 2))
   var evening = coaxed(each(0..10))

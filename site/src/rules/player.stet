@@ -6,6 +6,9 @@ import ./vector { Vector, xy }
 // A slow frame is played as several moments, none longer than this.
 pub const longest_moment_ms = 50
 
+// A step that goes round the kelpie can seem this many meters farther from it, by a rounding error.
+const rounding_error = 1e-12
+
 // What the controls ask for. Only the direction of `direction` matters, and zero is standing still.
 pub data Intent {
   direction: Vector = Vector {},
@@ -18,11 +21,15 @@ pub data Player {
   position: Vector = xy(-3.5, 2.0),
   velocity: Vector = Vector {},
   intent: Intent = Intent {},
+  // This is true from a lesson on, for as long as each step takes them farther from the kelpie.
+  is_retreating: Bool = false,
 }
 
 pub fn Player.walk(edit self, intent: Intent, kelpie_at: Vector, seconds: F64) {
   step = intent.direction.resized(intent.pace.meters_a_second * seconds)
   next = shore.around(kelpie_at, @position, @position + step, shore.on_beach)
+  is_farther = (next - kelpie_at).length() > (@position - kelpie_at).length() + rounding_error
+  @is_retreating = @is_retreating and is_farther
   @velocity = (next - @position) / seconds
   @position = next
   @intent = intent
@@ -39,6 +46,11 @@ pub fn Player.heading(self, kelpie_at: Vector) -> Heading {
   } else {
     :neither
   }
+}
+
+// No hold builds meanwhile. A retreat counts even where it's too slow or slanting to be a release.
+pub fn Player.is_giving_ground(self, kelpie_at: Vector) -> Bool {
+  @is_retreating or @heading(kelpie_at) == :away
 }
 
 // Whether a step straight away from the kelpie would count as backing away. Near an edge that
@@ -58,4 +70,5 @@ pub fn Player.can_back_away(self, kelpie_at: Vector) -> Bool {
 pub fn Player.halt(edit self) {
   @velocity = Vector {}
   @intent = Intent { is_looking: true }
+  @is_retreating = false
 }

@@ -94,16 +94,16 @@ pub fn Tension.feel(
   edit self,
   before: Pressure,
   after: Pressure,
-  heading: Heading,
+  is_giving_ground: Bool,
   ms: Int,
 ) -> Bool {
   claim if result { after < before and (old self).is_ready() and not @is_ready() }
   claim if (old self).is_ready() and before - after >= release_drop { result }
   claim result == (old @held_ms >= 1500 and eases_off(old self, before, after))
 
-  // A hold grows with the time that it's felt for, and anything else ends it. Backing away ends one
-  // that's still growing, and leaves a whole one to be released.
-  spec may_hold = heading != :away or old @held_ms >= 1500
+  // A hold grows with the time that it's felt for, and anything else ends it. Giving ground ends
+  // one that's still growing, and leaves a whole one to be released.
+  spec may_hold = not is_giving_ground or old @held_ms >= 1500
   claim if after >= 30 and may_hold and not eases_off(old self, before, after) {
     @held_ms == min(old @held_ms + ms, 1500) and @slack == max(0, old @slack + before - after)
   } else {
@@ -119,7 +119,7 @@ pub fn Tension.feel(
     return was_ready
   }
 
-  if after >= noticed_pressure and (heading != :away or @is_ready()) {
+  if after >= noticed_pressure and (not is_giving_ground or @is_ready()) {
     @held_ms = min(@held_ms + ms, hold_ms)
   } else {
     @held_ms = 0
