@@ -1,6 +1,8 @@
 // These play on the page, and see that the kelpie learns only when the player chooses to ease off.
-import test_tabs { becomes_true, wait }
-import ./helpers { advice, hold_key, open_game, saved_habits, scene, walk_while }
+import test_tabs { BrowserTab, becomes_true, wait }
+import ./helpers {
+  advice, go_to_shore, hold_key, meters_apart, open_game, saved_habits, scene, walk_while,
+}
 
 with test_tabs
 
@@ -37,4 +39,74 @@ test "a diagonal retreat that goes on along the inland edge teaches once" {
   expect advice(tab) == "It feels you. Keep the pressure on for a moment."
   wait(50ms)
   expect advice(tab).starts_with("Now!") or advice(tab).starts_with("Hold steady.")
+}
+
+type Pause = notebook | trials | hiding
+
+fn pause_and_return(tab: BrowserTab, pause: Pause) {
+  match pause {
+    :notebook => tab.click("Notebook")
+    :trials => tab.press("t")
+    :hiding => tab.hide()
+  }
+
+  wait(1s)
+  if pause == :hiding { tab.show() } else { tab.click("Close") }
+}
+
+fn is_tag_lit(tab: BrowserTab) -> Bool {
+  advice(tab).starts_with("Now!") or advice(tab).starts_with("Hold steady.")
+}
+
+// The player stands four meters off with their gaze on, and the tag is green.
+fn with_tag_green() -> BrowserTab {
+  tab = open_game()
+  tab.resize(320, 320)
+  tab.store(:local, "kelpie", `{"evenings":3,"trust":80,"habits":{"approach":60,"stand":70}}`)
+  go_to_shore(tab)
+  tab.press("space")
+  walk_while(tab, "right", () => meters_apart(tab) > 4)
+  expect becomes_true(10s, () => advice(tab).starts_with("Now!"))
+  tab.set_frame_rate(10)
+  tab
+}
+
+test "a pause in mid-stride stops the player, teaches nothing, and empties the ring" {
+  set_time_limit(2m)
+  tab = with_tag_green()
+  before = saved_habits(tab)
+  tab.press("3")
+  tab.key_down("right")
+  wait(200ms)
+  pause_and_return(tab, each(Pause.all))
+  wait(200ms)
+  expect saved_habits(tab) == before
+
+  // The key is still down, so the keyboard goes on repeating it.
+  tab.key_repeat("right")
+  wait(1s)
+  expect advice(tab) == "It feels you. Keep the pressure on for a moment."
+  wait(400ms)
+  expect is_tag_lit(tab) and saved_habits(tab) == before
+}
+
+test "letting go in mid-stride, with no pause, is a release" {
+  tab = with_tag_green()
+  before = saved_habits(tab)
+  tab.press("3")
+  hold_key(tab, "right", 200ms)
+  wait(200ms)
+  expect advice(tab).starts_with("Well timed.") and saved_habits(tab) != before
+}
+
+test "a pause from a standstill keeps the hold" {
+  set_time_limit(2m)
+  tab = with_tag_green()
+  before = saved_habits(tab)
+  pause_and_return(tab, each(Pause.all))
+  wait(100ms)
+  expect advice(tab).starts_with("Now!") and saved_habits(tab) == before
+  tab.press("space")
+  wait(100ms)
+  expect advice(tab).starts_with("Well timed.") and saved_habits(tab) != before
 }
