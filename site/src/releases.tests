@@ -1,5 +1,5 @@
 // These play on the page, and see that the kelpie learns only when the player chooses to ease off.
-import test_tabs { BrowserTab, becomes_true, wait }
+import test_tabs { BrowserTab, becomes_true, css, wait }
 import ./helpers {
   advice, go_to_shore, hold_key, meters_apart, open_game, saved_habits, scene, walk_while,
 }
@@ -45,13 +45,13 @@ type Pause = notebook | trials | hiding
 
 fn pause_and_return(tab: BrowserTab, pause: Pause) {
   match pause {
-    :notebook => tab.click("Notebook")
+    :notebook => tab.press_in("Notebook", "enter")
     :trials => tab.press("t")
     :hiding => tab.hide()
   }
 
   wait(1s)
-  if pause == :hiding { tab.show() } else { tab.click("Close") }
+  if pause == :hiding { tab.show() } else { tab.press("escape") }
 }
 
 fn is_tag_lit(tab: BrowserTab) -> Bool {
@@ -71,13 +71,27 @@ fn with_tag_green() -> BrowserTab {
   tab
 }
 
+type Walker = key | mouse | finger
+
+fn stride_at_it(tab: BrowserTab, walker: Walker) {
+  tab.press("3")
+  match walker {
+    :key => tab.key_down("right")
+    :mouse => {
+      tab.point_at(css("#stage"), 250.0, 150.0)
+      tab.pointer_down()
+    }
+    :finger => tab.finger_down(css("#stage"), 250.0, 150.0)
+  }
+
+  wait(200ms)
+}
+
 test "a pause in mid-stride stops the player, teaches nothing, and empties the ring" {
   set_time_limit(2m)
   tab = with_tag_green()
   before = saved_habits(tab)
-  tab.press("3")
-  tab.key_down("right")
-  wait(200ms)
+  stride_at_it(tab, :key)
   pause_and_return(tab, each(Pause.all))
   wait(200ms)
   expect saved_habits(tab) == before
@@ -88,6 +102,26 @@ test "a pause in mid-stride stops the player, teaches nothing, and empties the r
   expect advice(tab) == "It feels you. Keep the pressure on for a moment."
   wait(400ms)
   expect is_tag_lit(tab) and saved_habits(tab) == before
+}
+
+test "whatever does the walking, a stride that's cut short for the player teaches nothing" {
+  set_time_limit(5m)
+  (walker, pause) = (each(Walker.all), each(Pause.all))
+  tab = with_tag_green()
+  before = saved_habits(tab)
+  stride_at_it(tab, walker)
+  pause_and_return(tab, pause)
+  wait(200ms)
+  expect saved_habits(tab) == before and not is_tag_lit(tab)
+}
+
+test "nor does a stride teach if the browser takes the touch away" {
+  tab = with_tag_green()
+  before = saved_habits(tab)
+  stride_at_it(tab, :finger)
+  tab.cancel_touch()
+  wait(200ms)
+  expect saved_habits(tab) == before and not is_tag_lit(tab)
 }
 
 test "letting go in mid-stride, with no pause, is a release" {
