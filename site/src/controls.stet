@@ -3,6 +3,7 @@ import icons { Icon }
 import widgets/shortcuts { Command }
 import ./art/camera { Camera }
 import ./game
+import ./rules/play
 import ./rules/player { Intent }
 import ./rules/pressure { Pace }
 import ./rules/shore
@@ -14,6 +15,9 @@ var pace = Pace.walk
 var is_looking = false
 var holds_brush = false
 var held_keys = Set<Text>()
+
+// A pause let go of these. If one is still down, its repeats mustn't set the player walking again.
+var dropped_keys = Set<Text>()
 
 data Pointer { id: Int, is_finger: Bool, pixel: Vector }
 
@@ -57,13 +61,17 @@ fn toward(place: Vector) -> Vector {
 pub fn press_key(event: KeyEvent) {
   if direction_of(event.code) is not none and not (event.ctrl or event.meta or event.alt) {
     event.prevent_default()
-    @held_keys.add(event.code)
+    if not event.repeat { @dropped_keys.swap_remove(event.code) }
+    if not @dropped_keys.has(event.code) { @held_keys.add(event.code) }
   } else if @listener.press(event, beach_commands) is some(order) and not event.repeat {
     obey(order)
   }
 }
 
-pub fn release_key(event: KeyEvent) { @held_keys.swap_remove(event.code) }
+pub fn release_key(event: KeyEvent) {
+  @held_keys.swap_remove(event.code)
+  @dropped_keys.swap_remove(event.code)
+}
 
 pub fn press_pointer(event: PointerEvent) {
   if event.button != 0 { return }
@@ -81,15 +89,24 @@ pub fn move_pointer(event: PointerEvent) {
 
 pub fn release_pointer(event: PointerEvent) { @pointers.retain(pointer => pointer.id != event.id) }
 
+// The browser has taken the touch away, so the player didn't choose to stop.
+pub fn cancel_pointer(event: PointerEvent) {
+  if @pointers.last()?.id == event.id { play.interrupt() }
+  release_pointer(event)
+}
+
+// Lets go of everything for a pause, which is never a release.
 pub fn let_go() {
+  for code in @held_keys { @dropped_keys.add(code) }
   @held_keys = Set<Text>()
   @pointers.clear()
+  play.interrupt()
 }
 
 // A key that's let go in another window is never reported.
 task let_go_on_leaving {
   loop {
-    await Window.wait_for(["blur"])
+    await Window.wait_for(["blur", "visibilitychange"])
     let_go()
   }
 }

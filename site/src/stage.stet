@@ -79,7 +79,7 @@ pub view Stage() {
     on.pointerdown={controls.press_pointer(event)}
     on.pointermove={controls.move_pointer(event)}
     on.pointerup={controls.release_pointer(event)}
-    on.pointercancel={controls.release_pointer(event)}
+    on.pointercancel={controls.cancel_pointer(event)}
     on.mount={await animate(element)}
   ></canvas>
 }

@@ -387,6 +387,27 @@ pub fn Evening.break_off(edit self, phase: Phase) {
   @alarm = 0
 }
 
+// Stops a player who didn't choose to stop, as when the game is paused.
+pub fn Evening.interrupt(edit self) {
+  // It teaches nothing, and changes nothing but the player's walk and the hold.
+  claim identical(self, Evening { ..old self, player: @player, tension: @tension })
+  claim identical(@player.position, old @player.position)
+
+  // Someone who was standing still keeps their hold. Anyone else stops with none, so that the next
+  // moment can't be a release, and their gaze, pace and brush stay as they were.
+  claim if old @player.intent.direction == Vector {} {
+    identical(self, old self)
+  } else {
+    @tension.held_ms == 0
+      and @tension.slack == 0
+      and identical(@player.intent, Intent { ..old @player.intent, direction: Vector {} })
+  }
+
+  if @player.intent.direction == Vector {} { return }
+  @player.stop()
+  @tension = Tension { pressure: @tension.pressure }
+}
+
 // The player moves first, so a release is credited to the behavior that they were looking at.
 fn Evening.work(edit self, intent: Intent, ms: Int) -> Lesson? {
   before = @kelpie.sense(@player).pressure()

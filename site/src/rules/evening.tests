@@ -323,6 +323,18 @@ test "halting from a stride is a release, and halting from a walk isn't" {
   expect evening.phase == :working and evening.lessons.size == Int(pace == :stride)
 }
 
+test "whatever came before, standing still after a pause teaches nothing" (
+  seed: u16,
+  trust: temper.Trust,
+  habits: Habits,
+  moves: Moves,
+) {
+  var evening = after_moves(seed, trust, habits, moves)
+  evening.interrupt()
+  still = Intent { ..evening.player.intent, direction: Vector {} }
+  for _ in 0..100 { expect evening.step(still) is none }
+}
+
 test "whatever the player does in a trial, it ends in time, and its end isn't a release" (
   trust: temper.Trust,
   moves: Moves,

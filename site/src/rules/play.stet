@@ -59,6 +59,8 @@ pub fn advance(intent: Intent, ms: Int) {
   }
 }
 
+pub fn interrupt() { @tonight.interrupt() }
+
 pub fn start_trial(trial: Trial) { attempts.start(edit @tonight, trial) }
 
 pub fn answer(is_accepted: Bool) { rides.answer(edit @tonight, is_accepted) }

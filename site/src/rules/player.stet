@@ -66,9 +66,14 @@ pub fn Player.can_back_away(self, kelpie_at: Vector) -> Bool {
   true
 }
 
+pub fn Player.stop(edit self) {
+  @velocity = Vector {}
+  @intent.direction = Vector {}
+  @is_retreating = false
+}
+
 // Stops, puts the brush away and looks up.
 pub fn Player.halt(edit self) {
-  @velocity = Vector {}
+  @stop()
   @intent = Intent { is_looking: true }
-  @is_retreating = false
 }
