@@ -41,6 +41,12 @@ pub fn is_weed(color: TestColor) -> Bool { color.g > color.r + 50 and color.g > 
 // It's a purer red than the player's plaid.
 pub fn is_ribbon(color: TestColor) -> Bool { color.r > 185 and color.g < 55 and color.b < 60 }
 
+pub fn is_bonnet(color: TestColor) -> Bool { color == TestColor { r: 39, g: 57, b: 107, a: 255 } }
+
+fn is_plaid(color: TestColor) -> Bool {
+  color.r > color.g + 35 and color.r > color.b + 35 and color.g < 100 and not is_ribbon(color)
+}
+
 // The lantern warms the front hooves a little.
 fn is_hoof(color: TestColor) -> Bool {
   color.r is 27..=30 and color.g is 38..=40 and color.b is 56..=57
@@ -120,4 +126,36 @@ pub fn Onlooker.signs(self) -> List<Sign> {
 
 fn seen(frames: Int) -> Seen {
   if frames == 0 { :absent } else if frames == frames_a_second { :steady } else { :fleeting }
+}
+
+fn pixel_at(tab: BrowserTab, x: Int, y: Int) -> TestColor {
+  tab.color_at(css("#stage"), F64(x), F64(y))
+}
+
+fn span(from: Int, to: Int) -> List<Int> {
+  List.filled_by(to - from, step => from + step).filter(pixel => pixel >= 0)
+}
+
+// Some pixel of the player's plaid, searching up from the controls.
+fn find_plaid(tab: BrowserTab) -> (Int, Int) {
+  width = tab.bounding_box(css("#stage")).width.to_int_clamped()
+  for y in reverse 0..tab.bounding_box(css(".dock")).y.to_int_clamped() by 14 {
+    for x in 0..width by max(7, width / 50) {
+      if is_plaid(pixel_at(tab, x, y)) { return (x, y) }
+    }
+  }
+
+  panic("The player isn't in sight.")
+}
+
+// The pixel that the player stands on. Their plaid's hem is 47 centimeters up, and the middle of
+// their bonnet is 166.
+pub fn find_feet(tab: BrowserTab) -> Vector {
+  (column, row) = find_plaid(tab)
+  across = span(column - 36, column + 36).filter(x => is_plaid(pixel_at(tab, x, row)))
+  middle = across.sum() / across.size
+  down = span(row - 110, row + 60).map(y => (y, pixel_at(tab, middle, y)))
+  (hem, _) = down.last_where(((_, color)) => is_plaid(color)) else panic("The plaid has no hem.")
+  (bonnet, _) = down.last_where(((_, color)) => is_bonnet(color)) else panic("There's no bonnet.")
+  xy(F64(middle), F64(hem) + F64(hem - bonnet) * 47.0 / 115.0)
 }

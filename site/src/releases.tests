@@ -1,8 +1,9 @@
 // These play on the page, and see that the kelpie learns only when the player chooses to ease off.
 import test_tabs { BrowserTab, becomes_true, css, wait }
 import ./helpers {
-  advice, go_to_shore, hold_key, meters_apart, open_game, saved_habits, scene, walk_while,
+  advice, go_to_shore, hold_key, meters_apart, open_game, saved_habits, scene, walk_up, walk_while,
 }
+import ./onlooker { find_feet }
 
 with test_tabs
 
@@ -143,4 +144,62 @@ test "a pause from a standstill keeps the hold" {
   tab.press("space")
   wait(100ms)
   expect advice(tab).starts_with("Well timed.") and saved_habits(tab) != before
+}
+
+// The player has stood three meters off for a moment, and has just turned their gaze on it.
+fn three_meters_off() -> BrowserTab {
+  tab = open_game()
+  tab.resize(800, 450)
+  tab.store(:local, "kelpie", `{"evenings":3,"trust":60,"habits":{"approach":80,"stand":85}}`)
+  go_to_shore(tab)
+  walk_up(tab)
+  wait(1500ms)
+  tab.click("Look at it")
+  tab
+}
+
+test "a mouse or a trembling finger that's held on the player's own feet teaches nothing" {
+  set_time_limit(3m)
+  is_finger = each(false, true)
+  tab = three_meters_off()
+  (before, feet) = (saved_habits(tab), find_feet(tab))
+  if is_finger {
+    tab.finger_down(css("#stage"), feet.x, feet.y)
+  } else {
+    tab.point_at(css("#stage"), feet.x, feet.y)
+    tab.pointer_down()
+  }
+
+  for second in 0..18 {
+    wait(1s)
+    tremble = if second % 2 == 0 { 2.0 } else { -2.0 }
+    if is_finger {
+      tab.finger_move(css("#stage"), feet.x + tremble, feet.y - tremble)
+    }
+
+    expect saved_habits(tab) == before
+  }
+}
+
+test "a press behind the player teaches once however long it's held, and moving it walks again" {
+  set_time_limit(3m)
+  tab = three_meters_off()
+  expect becomes_true(10s, () => advice(tab).starts_with("Now!"))
+  (before, feet) = (saved_habits(tab), find_feet(tab))
+
+  // A meter is about 65 pixels here.
+  tab.point_at(css("#stage"), feet.x - 33.0, feet.y)
+  tab.pointer_down()
+  wait(250ms)
+  taught = saved_habits(tab)
+  expect taught != before
+  for _ in 0..14 {
+    wait(1s)
+    expect saved_habits(tab) == taught
+  }
+
+  expect is_tag_lit(tab)
+  tab.point_at(css("#stage"), feet.x - 98.0, feet.y)
+  wait(250ms)
+  expect saved_habits(tab) != taught
 }

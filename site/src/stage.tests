@@ -5,7 +5,7 @@ import ./helpers {
   advice, all_passed, await_offer, go_to_shore, is_warning, meters_apart, open_game, pass_groom,
   press_on_it, progress, scene, schooled_save, signs_shown, walk_up,
 }
-import ./onlooker { Onlooker, is_coat, is_weed }
+import ./onlooker { Onlooker, is_bonnet, is_coat, is_weed }
 import ./rules/bond { Bond }
 import ./rules/evening { Evening }
 import ./rules/offer { Offer }
@@ -78,8 +78,6 @@ test "in a window of any shape, the lit tag is between the panels and behind nei
     expect not is_tag_in(tab, above) and not is_tag_in(tab, below)
   }
 }
-
-fn is_bonnet(color: TestColor) -> Bool { color == TestColor { r: 39, g: 57, b: 107, a: 255 } }
 
 // Its coat is palest at the head, and paler there than anything in the scenery.
 fn is_pale(color: TestColor) -> Bool { color.r > 215 and color.g > 232 and color.b > 230 }
