@@ -6,8 +6,8 @@ import ./game
 import ./rules/play
 import ./rules/player { Intent }
 import ./rules/pressure { Pace }
-import ./rules/shore
 import ./rules/vector { Vector, xy }
+import ./steering { Pointer }
 
 type Order = switch_gaze | switch_brush | set_pace(Pace)
 
@@ -18,8 +18,6 @@ var held_keys = Set<Text>()
 
 // A pause let go of these. If one is still down, its repeats mustn't set the player walking again.
 var dropped_keys = Set<Text>()
-
-data Pointer { id: Int, is_finger: Bool, pixel: Vector }
 
 // These are held down on the canvas, and the latest one steers.
 var pointers = List<Pointer>()
@@ -45,17 +43,9 @@ table direction_of(code: Str) -> Vector? {
 pub fn intent(view: Camera) -> Intent {
   var direction = Vector {}
   for code in @held_keys { direction += direction_of(code) else continue }
-  if @pointers.last() is some(pointer) {
-    direction = toward(shore.on_beach(view.place_at(pointer.pixel)))
-  }
-
-  Intent { direction, pace: @pace, is_looking: @is_looking, holds_brush: @holds_brush }
-}
-
-// People point at bodies rather than at feet, so going along the beach is favored over crossing it.
-fn toward(place: Vector) -> Vector {
-  way = place - game.tonight.player.position
-  if way.length() < 0.3 { Vector {} } else { xy(way.x, way.y * 0.4) }
+  keyed = Intent { direction, pace: @pace, is_looking: @is_looking, holds_brush: @holds_brush }
+  pointer = @pointers.last() else return keyed
+  pointer.steer(keyed, view, game.tonight.player)
 }
 
 pub fn press_key(event: KeyEvent) {
@@ -78,12 +68,12 @@ pub fn press_pointer(event: PointerEvent) {
 
   // If the mouse was let go over a menu, that was never reported.
   release_pointer(event)
-  @pointers.push(Pointer { id: event.id, is_finger: event.touch, pixel: xy(event.x, event.y) })
+  @pointers.push(Pointer(event.id, event.touch, xy(event.x, event.y)))
 }
 
 pub fn move_pointer(event: PointerEvent) {
   for edit pointer in @pointers {
-    if pointer.id == event.id { pointer.pixel = xy(event.x, event.y) }
+    if pointer.id == event.id { pointer.move_to(xy(event.x, event.y)) }
   }
 }
 

@@ -1,0 +1,88 @@
+// These play with a pointer and the real camera, which slides the beach under it.
+import ./art/scene { Scene }
+import ./rules/bond { Bond }
+import ./rules/evening { Evening }
+import ./rules/habits { Habits }
+import ./rules/pressure { Pace }
+import ./rules/rides
+
+data Game { evening: Evening, scene: Scene, manner: Intent, pointer: Pointer? = none }
+
+// The kelpie is ashore, three meters to the player's right, and the camera is at rest.
+fn Game.new(seed: Int, window: Vector, manner: Intent, habits: Habits = Habits {}) -> Game {
+  var evening = Evening.begin(Bond { evenings: 3, trust: 100, habits }, seed)
+  evening.kelpie.position = xy(-0.5, 2.0)
+  evening.resume_work()
+  Game { scene: Scene(evening, window), evening, manner }
+}
+
+fn Game.pixel_of(self, place: Vector) -> Vector { @scene.camera.pixel_of(camera.on_stage(place)) }
+
+fn Game.press(edit self, pixel: Vector) { @pointer = Pointer(1, false, pixel) }
+
+fn Game.move_to(edit self, pixel: Vector) {
+  if edit @pointer is some(pointer) { pointer.move_to(pixel) }
+}
+
+// Refuses any offer.
+fn Game.play(edit self, ms: Int) {
+  rides.answer(edit @evening, false)
+  rides.carry_on(edit @evening)
+  var intent = copy @manner
+  if edit @pointer is some(pointer) {
+    intent = pointer.steer(intent, @scene.camera, @evening.player)
+  }
+
+  _ = @evening.advance(intent, ms)
+  @scene.follow(@evening, copy @scene.camera.window, none, none, F64(ms) / 1000.0)
+}
+
+const windows = [xy(320.0, 320.0), xy(375.0, 553.0), xy(800.0, 450.0), xy(1280.0, 720.0)]
+
+type MomentMs = Int where 8 <= it <= 50
+type Decimeters = Int where -60 <= it <= 60
+type Shake = Int where -4 <= it <= 4
+type Tremble = (Shake, Shake) where it.0 * it.0 + it.1 * it.1 <= 16
+
+test "wherever a pointer is held, it teaches nothing once the player has stopped, and they stay put" (
+  seed: u16,
+  habits: Habits,
+  pace: Pace,
+  is_looking: Bool,
+  along: Decimeters,
+  inland: Decimeters,
+  trembles: List<Tremble>,
+  ms: MomentMs,
+) {
+  var game = Game(seed, each(windows), Intent { pace, is_looking }, habits: habits)
+  pressed = game.pixel_of(xy(-2.0 + F64(along) / 10.0, 2.0 + F64(inland) / 20.0))
+  game.press(pressed)
+  var lessons_by_stop: Int? = none, place_reached: Vector? = none
+  for moment in 0..40_000 / ms {
+    if trembles.get(moment % (trembles.size + 1)) is some((x, y)) {
+      game.move_to(pressed + xy(F64(x), F64(y)))
+    }
+
+    game.play(ms)
+    (player, lessons) = (game.evening.player, game.evening.lessons.size)
+    if lessons_by_stop is some(earlier) { expect lessons == earlier }
+    if place_reached is some(place) { expect player.position == place }
+
+    // Whatever has stopped them, a player this slow looks to be standing still.
+    if player.velocity.length() < 0.05 { lessons_by_stop = lessons }
+    if game.evening.phase == :working and player.intent.direction == Vector {} {
+      place_reached = player.position
+    }
+  }
+}
+
+test "a pointer that's held at the window's edge walks the player to the beach's end" {
+  (window, pace, side) = (each(windows), each(Pace.all), each(-1.0, 1.0))
+  var game = Game(1, window, Intent { pace })
+  game.evening.player.position = xy(-0.5 + side * 3.0, 2.0)
+  game.evening.kelpie.bout_left_ms = 60_000
+  for _ in 0..40 { game.play(50) }
+  game.press(xy(window.x / 2.0 + side * (window.x / 2.0 - 8.0), game.pixel_of(xy(0.0, 2.0)).y))
+  for _ in 0..400 { game.play(50) }
+  expect game.evening.player.position.x * side > 10.7
+}
