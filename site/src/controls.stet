@@ -40,12 +40,13 @@ table direction_of(code: Str) -> Vector? {
   else                   => none
 }
 
-pub fn intent(view: Camera) -> Intent {
+// What they ask for in the next moment.
+pub fn next_intent(view: Camera) -> Intent {
   var direction = Vector {}
   for code in @held_keys { direction += direction_of(code) else continue }
   keyed = Intent { direction, pace: @pace, is_looking: @is_looking, holds_brush: @holds_brush }
-  pointer = @pointers.last() else return keyed
-  pointer.steer(keyed, view, game.tonight.player)
+  if @pointers.is_empty() { return keyed }
+  @pointers[@pointers.size - 1].steer(keyed, view, game.tonight.player)
 }
 
 pub fn press_key(event: KeyEvent) {

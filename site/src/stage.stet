@@ -9,6 +9,7 @@ import ./game
 import ./narration
 import ./notebook
 import ./rules/play
+import ./rules/player { longest_moment_ms }
 import ./rules/vector { Vector, xy }
 import ./trial_list
 
@@ -51,6 +52,15 @@ fn fit(canvas: HTMLCanvasElement, size: Vector) -> F64 {
   density
 }
 
+// A slow frame is steered a moment at a time, or a stride could overshoot the pointer and turn back.
+fn pass_moment(ms: Int) {
+  if not (notebook.is_open or trial_list.is_open) {
+    play.advance(controls.next_intent(@picture.camera), ms)
+  }
+
+  @picture.follow(game.tonight, window_size(), overlay(), progress_corner(), F64(ms) / 1000.0)
+}
+
 fn animate(canvas: HTMLCanvasElement) {
   pen = canvas.get_context("2d") else return
   var last_frame = await Window.next_frame()
@@ -60,11 +70,7 @@ fn animate(canvas: HTMLCanvasElement) {
     // A hidden tab gets no frames, so a long gap counts as a short one.
     ms = (now.floor() - last_frame.floor()).to_int_clamped(0, 250)
     last_frame = now
-    if not (notebook.is_open or trial_list.is_open) {
-      play.advance(controls.intent(@picture.camera), ms)
-    }
-
-    @picture.follow(game.tonight, window_size(), overlay(), progress_corner(), F64(ms) / 1000.0)
+    for played in 0..ms by longest_moment_ms { pass_moment(min(longest_moment_ms, ms - played)) }
     density = fit(canvas, window_size())
     pen.set_transform(density, 0, 0, density, 0, 0)
     @picture.draw(pen, game.tonight, clearing())

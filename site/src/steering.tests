@@ -86,3 +86,53 @@ test "a pointer that's held at the window's edge walks the player to the beach's
   for _ in 0..400 { game.play(50) }
   expect game.evening.player.position.x * side > 10.7
 }
+
+// The kelpie keeps still, so only the pointer can move the player.
+fn at_rest() -> Game {
+  var game = Game(1, xy(800.0, 450.0), Intent {})
+  game.evening.kelpie.bout_left_ms = 60_000
+  game
+}
+
+fn Game.walks(edit self) -> Bool {
+  from = copy @evening.player.position
+  for _ in 0..40 { @play(50) }
+  @evening.player.position != from
+}
+
+test "after a stop, four pixels is a tremble, and five is a move" {
+  pixels = each(4.0, 5.0)
+  var game = at_rest()
+  feet = game.pixel_of(game.evening.player.position)
+  game.press(feet)
+  expect not game.walks()
+
+  // The camera goes after the kelpie, which leaves the pointer a meter from the player.
+  game.evening.kelpie.position.x += 2.0
+  expect not game.walks()
+  game.move_to(feet + xy(pixels, 0.0))
+  expect game.walks() == (pixels > 4.0)
+}
+
+test "a slow drag is a move, and a tremble at its end isn't" {
+  var game = at_rest()
+  feet = game.pixel_of(game.evening.player.position)
+  game.press(feet)
+  expect not game.walks()
+  for pixels in 1..=49 { game.move_to(feet - xy(F64(pixels), 0.0)) }
+  expect game.walks()
+  game.evening.kelpie.position.x += 2.0
+  game.move_to(feet - xy(53.0, 0.0))
+  expect not game.walks()
+}
+
+test "a player who was held up by the kelpie can still ease off by looking away, or by a move" {
+  var game = at_rest()
+  game.manner.is_looking = true
+  game.press(game.pixel_of(game.evening.kelpie.position))
+  for _ in 0..60 { game.play(50) }
+  expect game.pointer?.errand == :held_up and game.evening.lessons == []
+  if each(true, false) { game.manner.is_looking = false } else { game.move_to(xy(10.0, 290.0)) }
+  game.play(50)
+  expect game.evening.lessons.size == 1
+}

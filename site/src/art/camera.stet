@@ -80,12 +80,16 @@ fn offer_shot(evening: Evening, window: Vector, overlay: Overlay) -> Camera {
 
 const mark_room = 420.0
 
+// This much beach shows on each side of the player, for a pointer to lead them on by.
+const player_room = 90.0
+
 // Frames the player and the kelpie, showing at least `height` centimeters. Their feet are at
 // `ground`, as a share of the way down the window, which leaves room for the panel below them.
 fn two_shot(evening: Evening, window: Vector, height: F64, ground: F64) -> Camera {
   kelpie = on_stage(evening.kelpie.position)
   player = on_stage(evening.player.position)
-  var left = min(kelpie.x - 230.0, player.x - 90.0), right = max(kelpie.x + 230.0, player.x + 90.0)
+  var left = min(kelpie.x - 230.0, player.x - player_room)
+  var right = max(kelpie.x + 230.0, player.x + player_room)
 
   // A trial needs room on the side of its next mark, for the mark and for a finger to walk toward.
   if evening.phase is :on_trial(step, _) {
@@ -132,6 +136,21 @@ pub fn Camera.clear_of(self, corner: Vector?, evening: Evening) -> Camera {
     }
   }
 
+  @drawn_back(zoom, pivot)
+}
+
+// Widens the picture on the player's side if they're outrunning it. Otherwise they'd catch up with a
+// pointer that's held at the window's edge, and stop there.
+pub fn Camera.abreast_of(self, player: Vector) -> Camera {
+  feet = on_stage(player)
+  (shown, needed) = (@window.x / 2.0 / @zoom, (feet.x - @focus.x).abs() + player_room)
+  if needed <= shown { return self }
+  far_edge = xy(if feet.x < @focus.x { @window.x } else { 0.0 }, @pixel_of(feet).y)
+  @drawn_back(@window.x / (shown + needed), far_edge)
+}
+
+// The pixel `pivot` goes on showing the same point.
+fn Camera.drawn_back(self, zoom: F64, pivot: Vector) -> Camera {
   Camera { ..self, zoom, focus: @point_at(pivot) - (pivot - @window / 2.0) / zoom }
 }
 

@@ -44,7 +44,8 @@ pub fn Scene.follow(
   goal = Camera.framing(evening, window, overlay: overlay)
   @camera.drift_toward(goal.clear_of(progress_corner, evening), seconds)
 
-  // The camera lags behind its goal, and a head mustn't slip behind the panel meanwhile.
+  // The camera lags behind its goal, and nobody may slip out of sight meanwhile.
+  if evening.phase.is_afoot() { @camera = @camera.abreast_of(evening.player.position) }
   @camera = @camera.clear_of(progress_corner, evening)
 }
 

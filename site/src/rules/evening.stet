@@ -50,6 +50,11 @@ pub fn Phase.verdict(self) -> Verdict? {
   }
 }
 
+// Whether the player has the controls, which wait with them while the kelpie shows a shape.
+pub fn Phase.is_afoot(self) -> Bool {
+  self is :arriving | :working | :on_trial(_, _) | :shifted(_, _) | :bolting | :leaving
+}
+
 // What one release taught.
 pub data Lesson { behavior: Behavior, gain: Int }
 
@@ -140,9 +145,6 @@ pub fn Evening.taught(self, behavior: Behavior) -> Int {
   @lessons.filter(lesson => lesson.behavior == behavior).sum(lesson => lesson.gain)
 }
 
-// The pressure that the player puts on the kelpie now.
-pub spec fn Evening.pressure_now(self) -> Pressure { @kelpie.sense(@player).pressure() }
-
 // The player once they've followed `intent` for a moment.
 spec fn Evening.player_after(self, intent: Intent, ms: Int) -> Player {
   var player = @player
@@ -154,6 +156,14 @@ spec fn Evening.player_after(self, intent: Intent, ms: Int) -> Player {
 // Their stance then, if the kelpie stays where it is.
 pub spec fn Evening.stance_after(self, intent: Intent, ms: Int) -> Stance {
   @kelpie.sense(@player_after(intent, ms))
+}
+
+// The pressure that any easing in that moment is measured from. A step that isn't the player's own
+// counts as already taken, which leaves only their gaze, pace and brush to ease it.
+spec fn Evening.pressure_before(self, intent: Intent, ms: Int) -> Pressure {
+  (now, next) = (@kelpie.sense(@player), @stance_after(intent, ms))
+  if intent.is_own_step { return now.pressure() }
+  Stance { ..next, pace: now.pace, is_looking: now.is_looking, holds_brush: now.holds_brush }.pressure()
 }
 
 // Whether that moment's step takes them farther from it, by more than a rounding error.
@@ -178,7 +188,8 @@ pub fn Evening.advance(edit self, intent: Intent, ms: Int) -> Lesson? {
   spec felt = stance.pressure()
   spec is_on_trial = old @phase is :on_trial(_, _)
   spec keeps_retreating = old @player.is_retreating and (old self).goes_farther(intent, ms)
-  spec has_eased_off = eases_off(old @tension, (old self).pressure_now(), felt)
+  spec felt_before = (old self).pressure_before(intent, ms)
+  spec has_eased_off = eases_off(old @tension, felt_before, felt)
 
   // Releasing pressure strengthens only the behavior happening at that moment.
   claim every other: Behavior {
@@ -201,6 +212,13 @@ pub fn Evening.advance(edit self, intent: Intent, ms: Int) -> Lesson? {
   claim (result is not none)
     == (old @phase == :working and old @tension.held_ms >= 1500 and has_eased_off)
 
+  // No step teaches that the player didn't choose. It takes a change of gaze, pace or brush.
+  claim if result is not none and not intent.is_own_step {
+    intent.is_looking != old @player.intent.is_looking
+      or intent.pace != old @player.intent.pace
+      or stance.holds_brush != old @player.intent.holds_brush
+  }
+
   // The hold builds for as long as the kelpie feels pressure that isn't eased, and at no other
   // time. Giving ground starts it again, unless it's already whole. Only the player's own moves
   // during that hold count toward a fall.
@@ -209,7 +227,7 @@ pub fn Evening.advance(edit self, intent: Intent, ms: Int) -> Lesson? {
     felt >= 30 and not has_eased_off and (not gives_ground or old @tension.held_ms >= 1500)
   claim if old @phase == :working and @phase == :working and is_holding {
     @tension.held_ms == min(old @tension.held_ms + ms, 1500)
-      and @tension.slack == max(0, old @tension.slack + (old self).pressure_now() - felt)
+      and @tension.slack == max(0, old @tension.slack + felt_before - felt)
   } else if old @phase == :working or is_on_trial {
     @tension.held_ms == 0 and @tension.slack == 0
   } else {
@@ -410,9 +428,13 @@ pub fn Evening.interrupt(edit self) {
 
 // The player moves first, so a release is credited to the behavior that they were looking at.
 fn Evening.work(edit self, intent: Intent, ms: Int) -> Lesson? {
-  before = @kelpie.sense(@player).pressure()
+  earlier_stance = @kelpie.sense(@player)
   @walk(intent, F64(ms) / 1000.0)
-  after = @kelpie.sense(@player).pressure()
+  stance = @kelpie.sense(@player)
+
+  // A step that isn't the player's own is like one of the kelpie's, and eases nothing.
+  before = (if intent.is_own_step { earlier_stance } else { stance.in_manner_of(earlier_stance) }).pressure()
+  after = stance.pressure()
   is_release = @tension.feel(before, after, @player.is_giving_ground(@kelpie.position), ms)
   lesson = if is_release { some(@learn()) } else { none }
 

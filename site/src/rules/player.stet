@@ -15,6 +15,8 @@ pub data Intent {
   pace: Pace = :walk,
   is_looking: Bool = false,
   holds_brush: Bool = false,
+  // This is false if the direction comes from a pointer that hasn't moved since the player stopped.
+  is_own_step: Bool = true,
 }
 
 pub data Player {

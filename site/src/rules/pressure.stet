@@ -46,6 +46,11 @@ pub fn Stance.pressure(self) -> Pressure {
   (closeness(@distance_cm) + manner * reach_cm / 200 - relief).clamp(0, 100)
 }
 
+// The same place and heading, with the gaze, the pace and the brush of `other`.
+pub fn Stance.in_manner_of(self, other: Stance) -> Stance {
+  Stance { ..self, pace: other.pace, is_looking: other.is_looking, holds_brush: other.holds_brush }
+}
+
 // Closeness builds slowly from 8 meters, and steeply within 3.
 fn closeness(distance_cm: u16) -> Int {
   max(0, 800 - Int(distance_cm)) / 25 + max(0, 300 - Int(distance_cm)) / 8
