@@ -5,8 +5,9 @@ import ./rules/bond { Bond }
 import ./rules/habits { Habits }
 
 // A small window and few frames keep the tests quick.
-pub fn open_game() -> BrowserTab {
+pub fn open_game(has_touch_screen: Bool = false) -> BrowserTab {
   tab = open_blank_tab()
+  if has_touch_screen { tab.add_touch_screen() }
   tab.resize(800, 600)
   tab.set_frame_rate(4)
   tab.visit("/")
@@ -19,6 +20,19 @@ pub fn go_to_shore(tab: BrowserTab) {
   tab.click("Go down to the shore")
   expect becomes_true(10s, () => scene(tab).contains("meters"))
 }
+
+// A touch screen has larger buttons.
+pub fn on_phone(width: Int, height: Int, save: Str) -> BrowserTab {
+  tab = open_game(has_touch_screen: true)
+  tab.resize(width, height)
+  tab.store(:local, "kelpie", save)
+  go_to_shore(tab)
+  tab
+}
+
+pub const brush_save = `{"trust":60,"habits":{"stand":85,"accept_brush":85}}`
+
+pub fn dock_top(tab: BrowserTab) -> F64 { tab.bounding_box(css(".dock")).y }
 
 pub fn advice(tab: BrowserTab) -> Text { tab.texts(css(".advice")).join("") }
 

@@ -1,7 +1,8 @@
 // These groom the kelpie on the page, and look for its ribbon on the canvas.
 import test_tabs { BoundingBox, BrowserTab, becomes_true, css, role, wait }
 import ./helpers {
-  advice, await_offer, go_to_shore, open_game, pass_groom, progress, scene, signs_shown, walk_while,
+  advice, await_offer, brush_save, dock_top, go_to_shore, on_phone, open_game, pass_groom, progress,
+  scene, signs_shown, walk_while,
 }
 import ./onlooker { is_ribbon }
 
@@ -18,11 +19,11 @@ fn on_shore(approach: Int = 20) -> BrowserTab {
   tab
 }
 
-// Whether the ribbon is anywhere on the kelpie's side of a window 320 pixels high. If it is, it has
-// to be at least five pixels across, with nothing on the page in front of it.
+// Whether the ribbon is anywhere on the kelpie's side, in the 90 rows up from `above`. If it is, it
+// has to be at least five pixels across, with nothing on the page in front of it.
 fn shows_ribbon(tab: BrowserTab, side: Str, above: Int = 170) -> Bool {
   half = tab.bounding_box(css("#stage")).width / 2.0
-  for y in reverse 80..above by 3 {
+  for y in reverse above - 90..above by 3 {
     for out in 0..half.to_int_clamped() - 5 by 5 {
       x = if side == "left" { half - F64(out) } else { half + F64(out) }
       if not [x, x + 4.0].all(at => is_ribbon(tab.color_at(css("#stage"), at, F64(y)))) { continue }
@@ -76,6 +77,17 @@ test "after the seal its ribbon is in plain sight, facing either way, in the sma
   tab.resize(320, 320)
   go_to_shore(tab)
   expect not is_plaited(tab)
+}
+
+test "on a narrow phone, the ribbon is in plain sight once the horse is back" {
+  set_time_limit(3m)
+  tab = on_phone(320, 568, brush_save)
+  pass_groom(tab)
+  wait(3250ms)
+  expect scene(tab).ends_with(plait_words)
+
+  // The lowest bow is the one that's found, so this would catch it behind the controls.
+  expect shows_ribbon(tab, "right", above: dock_top(tab).to_int_clamped() + 20)
 }
 
 test "the otter has no ribbon, the horse that follows has, and a bolt shakes it out" {

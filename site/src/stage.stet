@@ -52,7 +52,8 @@ fn fit(canvas: HTMLCanvasElement, size: Vector) -> F64 {
   density
 }
 
-// A slow frame is steered a moment at a time, or a stride could overshoot the pointer and turn back.
+// A slow frame is steered a moment at a time, or a stride could overshoot the pointer and turn
+// back.
 fn pass_moment(ms: Int) {
   if not (notebook.is_open or trial_list.is_open) {
     play.advance(controls.next_intent(@picture.camera), ms)

@@ -2,10 +2,11 @@
 import test_tabs { BoundingBox, BrowserTab, TestColor, becomes_true, css, role, wait }
 import ./art/camera { Camera }
 import ./helpers {
-  advice, all_passed, await_offer, go_to_shore, is_warning, meters_apart, open_game, pass_groom,
-  press_on_it, progress, scene, schooled_save, signs_shown, walk_up,
+  advice, all_passed, await_offer, brush_save, dock_top, go_to_shore, is_warning, meters_apart,
+  on_phone, open_game, pass_groom, press_on_it, progress, scene, schooled_save, signs_shown,
+  walk_up,
 }
-import ./onlooker { Onlooker, is_bonnet, is_coat, is_weed }
+import ./onlooker { Onlooker, find_feet, is_bonnet, is_coat, is_weed }
 import ./rules/bond { Bond }
 import ./rules/evening { Evening }
 import ./rules/offer { Offer }
@@ -314,11 +315,9 @@ test "a plait is in plain sight when it faces right, and hides no other sign" {
 
 const gold = TestColor { r: 255, g: 210, b: 63, a: 255 }
 
-// In a window 320 pixels high, this is the row that the nearer of the two stands on.
-const feet_row = 160.0
-
-// Someone with one finger, who goes by the advice and by what's drawn between the panels.
-data Toucher { tab: BrowserTab, width: F64, is_touching: Bool = false }
+// Someone with one finger, who goes by the advice and by what's drawn between the panels. The
+// nearer of the two stands on `feet_row`.
+data Toucher { tab: BrowserTab, width: F64, feet_row: F64, is_touching: Bool = false }
 
 fn Toucher.touch(edit self, x: F64, y: F64) {
   if @is_touching { return @tab.finger_move(css("#stage"), x, y) }
@@ -342,7 +341,7 @@ fn Toucher.find_mark(self) -> Vector {
   bottom = @tab.bounding_box(css(".dock")).y.to_int_clamped()
   for inset in 8..@width.to_int_clamped() by 12 {
     x = if is_left { inset } else { @width.to_int_clamped() - inset }
-    for y in reverse 100..bottom by 3 {
+    for y in reverse max(100, bottom - 120)..bottom by 3 {
       if color_at(@tab, x, y) == gold { return xy(F64(x), F64(y)) }
     }
   }
@@ -359,29 +358,25 @@ fn Toucher.obey(edit self, words: Str) {
   } else if words.starts_with("Keep brushing") {
     @lift()
   } else if words.starts_with("Come closer") {
-    @touch(@edge(is_kelpie_left), feet_row)
+    @touch(@edge(is_kelpie_left), @feet_row)
   } else if words.starts_with("It tosses") {
-    @touch(@edge(not is_kelpie_left), feet_row)
+    @touch(@edge(not is_kelpie_left), @feet_row)
   } else if words.starts_with("Lead it") {
-    if meters_apart(@tab) > 3 { @lift() } else { @touch(@edge(words.contains("left")), feet_row) }
+    if meters_apart(@tab) > 3 { @lift() } else { @touch(@edge(words.contains("left")), @feet_row) }
   } else if is_mark_left == is_kelpie_left {
     expect words.contains("landward")
-    @touch(if is_kelpie_left { 0.4 * @width } else { 0.6 * @width }, feet_row + 25.0)
+    @touch(if is_kelpie_left { 0.4 * @width } else { 0.6 * @width }, @feet_row + 25.0)
   } else {
     mark = @find_mark()
     @touch(mark.x, mark.y)
   }
 }
 
-fn pass_by_touch(trial: Str, shape: Str) {
-  width = each(320, 640)
-  tab = open_game()
-  tab.resize(width, 320)
-  tab.store(:local, "kelpie", schooled_save)
-  tab.tap("Go down to the shore")
-  expect becomes_true(10s, () => scene(tab).contains("meters"))
-  var player = Toucher { tab, width: F64(width) }
-  player.touch(player.edge(false), feet_row)
+// The kelpie is ashore, and nobody has moved.
+fn pass_by_touch(tab: BrowserTab, trial: Str, shape: Str) {
+  window = tab.bounding_box(css("#stage"))
+  var player = Toucher { tab, width: window.width, feet_row: find_feet(tab).y }
+  player.touch(player.edge(false), player.feet_row)
   expect becomes_true(10s, () => meters_apart(tab) <= 3)
   player.lift()
   tab.tap("Trial")
@@ -395,7 +390,7 @@ fn pass_by_touch(trial: Str, shape: Str) {
     wait(500ms)
     if not scene(tab).contains("next mark") { break }
     timer = tab.bounding_box(role(:timer))
-    expect timer.x + timer.width <= player.width and timer.y + timer.height <= 320.0
+    expect timer.x + timer.width <= player.width and timer.y + timer.height <= window.height
     expect not tab.overflows_horizontally(css(".dock"))
     words = advice(tab)
     if words != last_words or glances % 8 == 0 {
@@ -408,23 +403,56 @@ fn pass_by_touch(trial: Str, shape: Str) {
     glances += 1
   }
 
-  expect scene(tab) == "The kelpie has become {shape}." and progress(tab) == ["65"]
+  expect scene(tab) == "The kelpie has become {shape}." and progress(tab)[0] == "65"
   expect_heads_below_panel(tab)
+}
+
+fn in_smallest_windows() -> BrowserTab {
+  tab = open_game()
+  tab.resize(each(320, 640), 320)
+  tab.store(:local, "kelpie", schooled_save)
+  tab.tap("Go down to the shore")
+  expect becomes_true(10s, () => scene(tab).contains("meters"))
+  tab
 }
 
 test "in the smallest windows, Lead is started and passed by touch, with its line or an arrow in sight" {
   set_time_limit(5m)
-  pass_by_touch("Lead", "an otter")
+  pass_by_touch(in_smallest_windows(), "Lead", "an otter")
 }
 
 test "in the smallest windows, Stay is started and passed by touch, with its next mark in sight" {
   set_time_limit(5m)
-  pass_by_touch("Stay", "a heron")
+  pass_by_touch(in_smallest_windows(), "Stay", "a heron")
 }
 
 test "in the smallest windows, Groom is started and passed by touch, with each toss in sight" {
   set_time_limit(5m)
-  pass_by_touch("Groom", "a seal")
+  pass_by_touch(in_smallest_windows(), "Groom", "a seal")
+}
+
+test "on a narrow phone, Stay is passed by presses on the beach, with its next mark in sight" {
+  set_time_limit(5m)
+  pass_by_touch(on_phone(320, 568, brush_save), "Stay", "a heron")
+}
+
+// Nothing as pale as its coat reaches down to the controls, or nearly.
+fn expect_kelpie_above_dock(tab: BrowserTab) {
+  (top, width) = (dock_top(tab), tab.bounding_box(css("#stage")).width)
+  expect not is_drawn(tab, top - 8.0, top, width, is_coat)
+}
+
+test "on a narrow phone, both of them are in sight above the reason for a failure" {
+  set_time_limit(3m)
+  tab = on_phone(320, 568, brush_save)
+  walk_up(tab)
+  tab.press("t")
+  tab.click("Start Stay")
+  while not advice(tab).starts_with("Failed") { wait(250ms) }
+  expect_kelpie_above_dock(tab)
+  feet = find_feet(tab)
+  expect feet.y < dock_top(tab) and is_drawn(tab, feet.y - 90.0, feet.y, 320.0, is_coat)
+  expect_heads_below_panel(tab)
 }
 
 test "in a trial, in a window of any shape, there's beach to press between their feet and the dock" {
