@@ -2,9 +2,9 @@
 import test_tabs { BoundingBox, BrowserTab, TestColor, becomes_true, css, role, wait }
 import ./art/camera { Camera }
 import ./helpers {
-  advice, all_passed, await_offer, brush_save, dock_top, go_to_shore, is_warning, meters_apart,
-  on_phone, open_game, pass_groom, press_on_it, progress, scene, schooled_save, signs_shown,
-  walk_up,
+  advice, all_passed, await_offer, brush_save, dock_top, go_to_shore, hold_key, is_warning,
+  meters_apart, on_phone, open_game, pass_groom, press_on_it, progress, scene, schooled_save,
+  signs_shown, walk_up,
 }
 import ./onlooker { Onlooker, find_feet, is_bonnet, is_coat, is_weed }
 import ./rules/bond { Bond }
@@ -453,6 +453,22 @@ test "on a narrow phone, both of them are in sight above the reason for a failur
   feet = find_feet(tab)
   expect feet.y < dock_top(tab) and is_drawn(tab, feet.y - 90.0, feet.y, 320.0, is_coat)
   expect_heads_below_panel(tab)
+}
+
+test "on a short phone, a press on the beach takes a cornered player round the kelpie" {
+  set_time_limit(3m)
+  habits = `{"approach":100,"stand":100,"graze":0,"shy":0,"rear":0}`
+  tab = on_phone(375, 553, `{"evenings":3,"trust":60,"habits":` + habits + "}")
+  hold_key(tab, "left", 6s)
+  await_offer(tab)
+  tab.tap("Not this time")
+  wait(500ms)
+  tab.tap("Carry on")
+  expect becomes_true(20s, () => advice(tab).contains("Go round the kelpie"))
+
+  // The loch side is too narrow to pass.
+  tab.finger_down(css("#stage"), 365.0, dock_top(tab) - 4.0)
+  expect becomes_true(8s, () => scene(tab).contains("to your left"))
 }
 
 test "in a trial, in a window of any shape, there's beach to press between their feet and the dock" {
