@@ -1,0 +1,92 @@
+// These set the real panels beside what's really drawn, in windows on each side of every size at
+// which the styles change.
+import test_tabs { BrowserTab, TestColor, css, wait }
+import ./helpers { advice, dock_top, go_to_shore, open_game, walk_up }
+import ./onlooker { find_feet }
+
+with test_tabs
+
+const windows = [
+  (320, 320), (320, 441), (320, 501), (320, 568), (320, 581), (360, 560), (375, 501), (375, 553),
+  (401, 501), (540, 540), (641, 320), (641, 501), (641, 581), (1024, 720),
+]
+
+// A tag is dark, or lit green or red.
+const tag_colors = [
+  TestColor { r: 13, g: 20, b: 40, a: 255 },
+  TestColor { r: 127, g: 224, b: 192, a: 255 },
+  TestColor { r: 255, g: 149, b: 130, a: 255 },
+]
+
+fn has_tag_in_row(tab: BrowserTab, width: Int, y: F64) -> Bool {
+  List
+    .filled_by(width / 20, step => tab.color_at(css("#stage"), F64(20 * step), y))
+    .any(color => tag_colors.has(color))
+}
+
+// The two of them stand on the same row, since neither has gone inland or toward the loch.
+fn expect_room(tab: BrowserTab, width: Int) {
+  feet = find_feet(tab)
+  expect dock_top(tab) - feet.y >= 30.0
+  expect has_tag_in_row(tab, width, feet.y + 14.0) and not has_tag_in_row(tab, width, feet.y - 2.0)
+}
+
+type Moment = training | trial | failure
+
+// The notebook holds the game at that moment, and the picture goes on behind it.
+fn held_at(moment: Moment, has_touch_screen: Bool, stand: Int) -> BrowserTab {
+  tab = open_game(has_touch_screen: has_touch_screen)
+  tab.resize(320, 320)
+  habits = `{"graze":100,"shy":0,"stand":` + "{stand}}"
+  tab.store(:local, "kelpie", `{"trust":100,"has_crossed":true,"habits":` + habits + "}")
+  go_to_shore(tab)
+  walk_up(tab)
+  if moment != :training {
+    tab.press("t")
+    tab.click("Start Stay")
+    tab.press("space")
+  }
+
+  // This advice is the longest that a player is likely to see.
+  while moment == :failure and not advice(tab).ends_with("reward it for ignoring you.") {
+    wait(250ms)
+  }
+
+  expect advice(tab).starts_with("Failed: its attention ran out") == (moment == :failure)
+  tab.click("Notebook")
+  tab
+}
+
+test "in any window, the controls leave 30 pixels below their feet, and the tag is below them too" {
+  set_time_limit(10m)
+
+  // The brush comes once it has learned to stand.
+  (moment, has_touch_screen, stand) = each<(Moment, Bool, Int)>(
+    (:training, true, 79),
+    (:trial, true, 80),
+    (:failure, true, 80),
+    (:failure, false, 80),
+  )
+
+  tab = held_at(moment, has_touch_screen, stand)
+  for (width, height) in windows {
+    tab.resize(width, height)
+    wait(250ms)
+    expect_room(tab, width)
+  }
+}
+
+test "no button is smaller in any window than in the smallest, where it keeps its size" {
+  (has_touch_screen, widths) = each(
+    (true, [100.0, 70.0, 56.0, 47.0, 54.0, 28.0]),
+    (false, [100.0, 63.0, 50.0, 43.0, 49.0, 26.0]),
+  )
+
+  tab = held_at(:training, has_touch_screen, 80)
+  for (width, height) in windows {
+    tab.resize(width, height)
+    buttons = tab.bounding_boxes(css(".dock button"))
+    expect buttons.size == widths.size
+    for at, button in buttons { expect button.width >= widths[at] and button.height >= 30.0 }
+  }
+}
