@@ -92,8 +92,9 @@ button kbd { padding: 0 0.3em; font-size: 0.7rem; color: inherit; background: no
   .buttons button { padding-inline: 0.6rem }
 }
 
-/* A second row of buttons would cover the strip of beach that a finger presses to walk inland. */
+/* A second row of buttons would leave that much less room for the picture. */
 @media (max-width: 400px) {
+  .dock:not(.story) { padding-inline: 0.75rem }
   .dock .buttons button { padding-inline: 0.4rem }
 }
 

@@ -2,4 +2,7 @@
 import ./rules/play
 
 pub live tonight = play.tonight
-pub live is_afoot = @tonight.phase.is_afoot()
+
+// Whether the player has the controls, which wait with them while the kelpie shows a shape.
+pub live is_afoot =
+  @tonight.phase is :arriving | :working | :on_trial(_, _) | :shifted(_, _) | :bolting | :leaving

@@ -45,12 +45,20 @@ p.unsaved { color: var(--rust) }
   .gauge { font-size: 0.6rem; letter-spacing: 0 }
 }
 
-@media (max-height: 500px) {
+@media (max-height: 580px) {
   .progress { top: 0.4rem; left: 0.4rem; width: 15.5rem; padding: 0.3rem 0.6rem; font-size: 0.65rem; line-height: 1.2 }
   .progress h2 { font-size: 0.9rem }
   .progress dl { margin: 0.1rem 0 }
+}
+
+@media (max-height: 500px) {
   .advice { min-height: 0; font-size: 0.95rem; line-height: 1.15 }
   .meters { min-height: 1.9rem }
+}
+
+/* The picture moves whenever the controls grow, so where advice often takes two lines it keeps them. */
+@media (max-height: 500px) and (max-width: 480px) {
+  .advice { min-height: 2.3em }
 }
 
 @media (max-height: 440px) {

@@ -40,9 +40,12 @@ pub view SaveWarning() {
 // it.
 pub view Progress() {
   var is_unfolded = false
+
+  // The reason for a failure makes the controls too tall to leave room for the whole of it.
+  live is_folded = not @is_unfolded or coaching.fresh_failure(game.tonight) is not none
   live seconds_left = max(0, daylight_ms - game.tonight.elapsed_ms).ceil_div(1000)
 
-  <section class="progress panel" class.folded={not @is_unfolded} aria-label="Progress">
+  <section class="progress panel" class.folded={@is_folded} aria-label="Progress">
     <header>
       <h2>"Evening {game.tonight.bond.evenings}"</h2>
       <p>"It's {game.tonight.mood.name} · {@seconds_left}s of light"</p>
@@ -50,11 +53,11 @@ pub view Progress() {
     <button
       class="fold"
       aria-label="Lessons and goal"
-      aria-expanded={@is_unfolded}
+      aria-expanded={not @is_folded}
       on.click={@is_unfolded = not @is_unfolded}
       on.pointerdown={if controls.is_second_finger(event) { @is_unfolded = not @is_unfolded }}
     >
-      <Icon name={if @is_unfolded { icons.chevron_up } else { icons.chevron_down }}/>
+      <Icon name={if @is_folded { icons.chevron_down } else { icons.chevron_up }}/>
     </button>
     <dl>
       <Bar label="Trust" amount={game.tonight.bond.trust} goal={crossing_trust}/>

@@ -1,5 +1,5 @@
 import test_tabs { becomes_true, css, wait }
-import ./helpers { advice, go_to_shore, open_game, press_on_it, progress, scene }
+import ./helpers { advice, go_to_shore, on_phone, open_game, press_on_it, progress, scene, walk_up }
 
 with test_tabs
 
@@ -85,6 +85,20 @@ test "in a short window, the panel folds to the trust and the light, and one tap
   expect progress(tab) == ["30"]
   tab.resize(640, 441)
   expect progress(tab) == ["30", "20", "20", "15"] and not tab.is_visible("Lessons and goal")
+}
+
+test "in a short window, the panel folds by itself for as long as a failure's reason is told" {
+  set_time_limit(2m)
+  tab = on_phone(320, 320, `{"trust":60,"habits":{"stand":60,"graze":100}}`)
+  walk_up(tab)
+  tab.press("t")
+  tab.click("Start Stay")
+  tab.click("Lessons and goal")
+  expect progress(tab).size == 4
+  expect becomes_true(4s, () => advice(tab).starts_with("Failed"))
+  expect progress(tab) == ["60"]
+  expect becomes_true(5s, () => not advice(tab).starts_with("Failed"))
+  expect progress(tab).size == 4
 }
 
 test "the bars and the gauge are drawn to their figures" {

@@ -18,17 +18,19 @@ const tag_colors = [
   TestColor { r: 255, g: 149, b: 130, a: 255 },
 ]
 
+// An arrow's outline is as dark as a tag, but its tip is too narrow to count.
 fn has_tag_in_row(tab: BrowserTab, width: Int, y: F64) -> Bool {
   List
-    .filled_by(width / 20, step => tab.color_at(css("#stage"), F64(20 * step), y))
-    .any(color => tag_colors.has(color))
+      .filled_by(width / 10, step => tab.color_at(css("#stage"), F64(10 * step), y))
+      .count(color => tag_colors.has(color))
+    >= 3
 }
 
 // The two of them stand on the same row, since neither has gone inland or toward the loch.
 fn expect_room(tab: BrowserTab, width: Int) {
   feet = find_feet(tab)
   expect dock_top(tab) - feet.y >= 30.0
-  expect has_tag_in_row(tab, width, feet.y + 14.0) and not has_tag_in_row(tab, width, feet.y - 2.0)
+  expect has_tag_in_row(tab, width, feet.y + 24.0) and not has_tag_in_row(tab, width, feet.y - 2.0)
 }
 
 type Moment = training | trial | failure

@@ -44,7 +44,7 @@ pub fn is_ribbon(color: TestColor) -> Bool { color.r > 185 and color.g < 55 and 
 pub fn is_bonnet(color: TestColor) -> Bool { color == TestColor { r: 39, g: 57, b: 107, a: 255 } }
 
 fn is_plaid(color: TestColor) -> Bool {
-  color.r > color.g + 35 and color.r > color.b + 35 and color.g < 100 and not is_ribbon(color)
+  color.r > color.g + 35 and color.r > color.b + 35 and color.g < 130 and not is_ribbon(color)
 }
 
 // The lantern warms the front hooves a little.
@@ -141,21 +141,25 @@ fn find_plaid(tab: BrowserTab) -> (Int, Int) {
   width = tab.bounding_box(css("#stage")).width.to_int_clamped()
   for y in reverse 0..tab.bounding_box(css(".dock")).y.to_int_clamped() by 14 {
     for x in 0..width by max(7, width / 50) {
-      if is_plaid(pixel_at(tab, x, y)) { return (x, y) }
+      // The blurred edges of a red tag have the same color, but they're only a pixel wide.
+      if [(0, 0), (1, 0), (2, 0), (1, 3)].all(((dx, dy)) => is_plaid(pixel_at(tab, x + dx, y + dy))) {
+        return (x, y)
+      }
     }
   }
 
   panic("The player isn't in sight.")
 }
 
-// The pixel that the player stands on. Their plaid's hem is 47 centimeters up, and the middle of
-// their bonnet is 166.
+// The pixel that the player stands on, to within two or three. Their plaid's hem is 47 centimeters
+// up, and their bonnet starts 115 above that.
 pub fn find_feet(tab: BrowserTab) -> Vector {
   (column, row) = find_plaid(tab)
   across = span(column - 36, column + 36).filter(x => is_plaid(pixel_at(tab, x, row)))
   middle = across.sum() / across.size
-  down = span(row - 110, row + 60).map(y => (y, pixel_at(tab, middle, y)))
-  (hem, _) = down.last_where(((_, color)) => is_plaid(color)) else panic("The plaid has no hem.")
-  (bonnet, _) = down.last_where(((_, color)) => is_bonnet(color)) else panic("There's no bonnet.")
+  hem = span(row - 20, row + 40).last_where(y => is_plaid(pixel_at(tab, middle, y)))
+    else panic("The plaid has no hem.")
+  bonnet = span(0, hem).last_where(y => is_bonnet(pixel_at(tab, middle, y)))
+    else panic("There's no bonnet.")
   xy(F64(middle), F64(hem) + F64(hem - bonnet) * 47.0 / 115.0)
 }

@@ -19,11 +19,11 @@ fn on_shore(approach: Int = 20) -> BrowserTab {
   tab
 }
 
-// Whether the ribbon is anywhere on the kelpie's side, in the 90 rows up from `above`. If it is, it
-// has to be at least five pixels across, with nothing on the page in front of it.
+// Whether the ribbon is anywhere on the kelpie's side of the window, above that row. If it is, it has
+// to be at least five pixels across, with nothing on the page in front of it.
 fn shows_ribbon(tab: BrowserTab, side: Str, above: Int = 170) -> Bool {
   half = tab.bounding_box(css("#stage")).width / 2.0
-  for y in reverse above - 90..above by 3 {
+  for y in reverse 80..above by 3 {
     for out in 0..half.to_int_clamped() - 5 by 5 {
       x = if side == "left" { half - F64(out) } else { half + F64(out) }
       if not [x, x + 4.0].all(at => is_ribbon(tab.color_at(css("#stage"), at, F64(y)))) { continue }
@@ -112,7 +112,7 @@ test "the otter has no ribbon, the horse that follows has, and a bolt shakes it 
   expect not is_plaited(tab)
 }
 
-test "the ribbon still shows when long advice pushes the tag up over a rearing kelpie's legs" {
+test "the ribbon still shows on a rearing kelpie, under long advice in the smallest window" {
   set_time_limit(5m)
   tab = open_game()
   tab.resize(320, 320)
@@ -126,8 +126,6 @@ test "the ribbon still shows when long advice pushes the tag up over a rearing k
   expect becomes_true(20s, () => advice(tab).starts_with("Failed: its attention ran out"))
   wait(2s)
   expect advice(tab).ends_with("would reward it for rearing.")
-
-  // The tag's top is at row 143.
   expect shows_ribbon(tab, "right", above: 140)
 }
 

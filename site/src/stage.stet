@@ -1,8 +1,7 @@
 // The canvas, which fills the window.
 import browser
 import page
-import ./art/camera { Overlay }
-import ./art/cues { Clearing }
+import ./art/camera { Overlay, Panels }
 import ./art/scene { Scene }
 import ./controls
 import ./game
@@ -20,22 +19,24 @@ fn window_size() -> Vector {
   xy(F64(max(width, 1)), F64(max(height, 1)))
 }
 
-// This is measured, since the panel's height depends on the font and on how its words wrap.
+fn tools_corner() -> Vector? {
+  tools = try page.rect(".tools")
+  xy(tools.x, tools.y + tools.height)
+}
+
+// These are measured, since a panel's height depends on the font, on how its words wrap, and on
+// whether there's a touch screen.
 fn overlay() -> Overlay? {
   panel = try page.rect(".question")
-  tools = try page.rect(".tools")
-  Overlay { panel_top: panel.y, tools_corner: xy(tools.x, tools.y + tools.height) }
+  Overlay { panel_top: panel.y, tools_corner: try tools_corner() }
 }
 
-fn progress_corner() -> Vector? {
-  panel = try page.rect(".progress")
-  xy(panel.x + panel.width, panel.y + panel.height)
-}
-
-fn clearing() -> Clearing {
-  Clearing {
-    top: progress_corner()?.y else 0.0,
-    bottom: page.rect(".dock")?.y else window_size().y,
+fn panels() -> Panels? {
+  (progress, dock) = (try page.rect(".progress"), try page.rect(".dock"))
+  Panels {
+    progress_corner: xy(progress.x + progress.width, progress.y + progress.height),
+    tools_corner: try tools_corner(),
+    dock_top: dock.y,
   }
 }
 
@@ -59,7 +60,7 @@ fn pass_moment(ms: Int) {
     play.advance(controls.next_intent(@picture.camera), ms)
   }
 
-  @picture.follow(game.tonight, window_size(), overlay(), progress_corner(), F64(ms) / 1000.0)
+  @picture.follow(game.tonight, window_size(), overlay(), panels(), F64(ms) / 1000.0)
 }
 
 fn animate(canvas: HTMLCanvasElement) {
@@ -72,9 +73,13 @@ fn animate(canvas: HTMLCanvasElement) {
     ms = (now.floor() - last_frame.floor()).to_int_clamped(0, 250)
     last_frame = now
     for played in 0..ms by longest_moment_ms { pass_moment(min(longest_moment_ms, ms - played)) }
+
+    // Longer advice makes the controls taller, and the picture has to make way in the same frame.
+    await next_draw()
+    @picture.keep_clear(game.tonight, panels())
     density = fit(canvas, window_size())
     pen.set_transform(density, 0, 0, density, 0, 0)
-    @picture.draw(pen, game.tonight, clearing())
+    @picture.draw(pen, game.tonight, panels())
   }
 }
 

@@ -46,6 +46,12 @@ pub fn Pointer.move_to(edit self, pixel: Vector) {
   }
 }
 
+// The player stops short of any goal, so for a press beyond the beach's inland edge it's a little
+// past that edge, and they go all the way.
+fn goal(place: Vector) -> Vector {
+  xy(shore.on_beach(place).x, place.y.clamp(shore.waters_edge, shore.depth + 0.9 * arrival_gap))
+}
+
 // Gives `intent` its direction for the next moment.
 pub fn Pointer.steer(edit self, intent: Intent, view: Camera, player: Player) -> Intent {
   // Once it has brought the player to its place, they stay put, wherever the camera goes.
@@ -61,7 +67,7 @@ pub fn Pointer.steer(edit self, intent: Intent, view: Camera, player: Player) ->
   if @errand == :under_way and player.velocity.length() < least_speed { @errand = :held_up }
   if @errand == :just_given { @errand = :under_way }
   is_own_step = @errand == :under_way
-  way = shore.on_beach(view.place_at(@pixel)) - player.position
+  way = goal(view.place_at(@pixel)) - player.position
   if way.length() < arrival_gap { @errand = :done }
 
   // People point at bodies rather than at feet, so going along the beach is favored over crossing

@@ -1,4 +1,5 @@
 // These play with a pointer and the real camera, which slides the beach under it.
+import ./art/camera { Panels }
 import ./art/scene { Scene }
 import ./rules/bond { Bond }
 import ./rules/evening { Evening }
@@ -8,12 +9,23 @@ import ./rules/rides
 
 data Game { evening: Evening, scene: Scene, manner: Intent, pointer: Pointer? = none }
 
+fn phone_panels(window: Vector) -> Panels {
+  is_short = window.y <= 500.0
+  Panels {
+    progress_corner: xy(255.0, if is_short { 52.0 } else { 121.0 }),
+    tools_corner: xy(window.x - 52.0, 103.0),
+    dock_top: window.y - (if is_short { 126.0 } else { 189.0 }),
+  }
+}
+
 // The kelpie is ashore, three meters to the player's right, and the camera is at rest.
 fn Game.new(seed: Int, window: Vector, manner: Intent, habits: Habits = Habits {}) -> Game {
   var evening = Evening.begin(Bond { evenings: 3, trust: 100, habits }, seed)
   evening.kelpie.position = xy(-0.5, 2.0)
   evening.resume_work()
-  Game { scene: Scene(evening, window), evening, manner }
+  var scene = Scene(evening, window)
+  scene.keep_clear(evening, phone_panels(window))
+  Game { scene, evening, manner }
 }
 
 fn Game.pixel_of(self, place: Vector) -> Vector { @scene.camera.pixel_of(camera.on_stage(place)) }
@@ -34,7 +46,8 @@ fn Game.play(edit self, ms: Int) {
   }
 
   _ = @evening.advance(intent, ms)
-  @scene.follow(@evening, copy @scene.camera.window, none, none, F64(ms) / 1000.0)
+  window = copy @scene.camera.window
+  @scene.follow(@evening, window, none, phone_panels(window), F64(ms) / 1000.0)
 }
 
 const windows = [xy(320.0, 320.0), xy(375.0, 553.0), xy(800.0, 450.0), xy(1280.0, 720.0)]
@@ -85,6 +98,19 @@ test "a pointer that's held at the window's edge walks the player to the beach's
   game.press(xy(window.x / 2.0 + side * (window.x / 2.0 - 8.0), game.pixel_of(xy(0.0, 2.0)).y))
   for _ in 0..400 { game.play(50) }
   expect game.evening.player.position.x * side > 10.7
+}
+
+test "a press anywhere in the 30 pixels above the controls walks the player to the inland edge" {
+  (window, pace, above) = (each(windows), each(Pace.all), each(1.0, 15.0, 30.0))
+  var game = Game(1, window, Intent { pace })
+  game.evening.kelpie.position.y = each(0.6, 2.0, 3.7)
+  game.evening.kelpie.bout_left_ms = 60_000
+  game.evening.player.position.y = each(0.3, 2.0, 3.5)
+  for _ in 0..40 { game.play(50) }
+  feet = game.pixel_of(game.evening.player.position)
+  game.press(xy(feet.x, phone_panels(window).dock_top - above))
+  for _ in 0..200 { game.play(50) }
+  expect game.evening.player.position.y > 3.95
 }
 
 // The kelpie keeps still, so only the pointer can move the player.

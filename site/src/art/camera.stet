@@ -29,6 +29,10 @@ pub data Camera { focus: Vector, zoom: F64, window: Vector }
 // question, and the bottom left corner of the buttons at the top right.
 pub data Overlay { panel_top: F64, tools_corner: Vector }
 
+// What lies over it while the player has the controls: the bottom right corner of the progress
+// panel at the top left, that same corner of the buttons, and the top of the controls.
+pub data Panels { progress_corner: Vector, tools_corner: Vector, dock_top: F64 }
+
 pub fn Camera.framing(evening: Evening, window: Vector, overlay: Overlay? = none) -> Camera {
   match evening.phase {
     :waiting => title_shot(on_stage(evening.kelpie.position), window)
@@ -39,8 +43,8 @@ pub fn Camera.framing(evening: Evening, window: Vector, overlay: Overlay? = none
   }
 }
 
-// How far down the window their feet are during training, as a share of its height. A trial leaves
-// more beach below them, since a finger has to press there to go round the kelpie.
+// How far down the window their feet are during training, as a share of its height, if the controls
+// allow. A trial leaves more beach below them, since a finger has to press there to go round.
 fn footing(window: Vector, evening: Evening) -> F64 {
   pixels_below = if evening.phase is :on_trial(_, _) { 205.0 } else { 160.0 }
   (1.0 - pixels_below / window.y).clamp(0.5, 0.66)
@@ -108,40 +112,84 @@ fn two_shot(evening: Evening, window: Vector, height: F64, ground: F64) -> Camer
   Camera { focus: feet - xy(0.0, (ground - 0.5) * window.y / zoom), zoom, window }
 }
 
+// Moves and draws back just far enough to keep the two of them in the window and clear of the
+// panels.
+pub fn Camera.clear_of(self, panels: Panels?, evening: Evening) -> Camera {
+  covers = panels else return self
+  pivot = xy(@window.x / 2.0, @ground(covers, evening))
+  view = @raised_to(pivot.y, evening).abreast_of(evening.player.position)
+  var share = 1.0
+  for (place, head, reach) in [
+    (evening.player.position, players_head, players_reach),
+    (evening.kelpie.position, kelpies_head, kelpies_reach),
+  ] {
+    share = min(share, clearing_progress(view.pixel_by(place, head), pivot, covers.progress_corner))
+    share = min(share, clearing_tools(view.pixel_by(place, reach), pivot, covers.tools_corner))
+  }
+
+  if evening.phase is :on_trial(step, _) {
+    mark = view.pixel_by(step.mark(evening.kelpie, evening.player), marks_reach)
+    share = min(share, clearing_tools(mark, pivot, covers.tools_corner))
+  }
+
+  view.drawn_back(view.zoom * share, pivot)
+}
+
 // No part of a head is further left or higher than this from the ground under its owner, unless the
 // kelpie rears.
 const players_head = xy(-30.0, -190.0)
 const kelpies_head = xy(-200.0, -260.0)
 
-// However tall the progress panel is, the picture shrinks toward a row at least this far below it.
-const least_headroom = 70.0
+// No part of either, or of a trial's mark, is ever further right or higher than this.
+const players_reach = xy(65.0, -190.0)
+const kelpies_reach = xy(215.0, -320.0)
+const marks_reach = xy(55.0, -25.0)
 
-// Draws back just far enough to keep both heads clear of the progress panel, which reaches from the
-// window's top left to `corner`.
-pub fn Camera.clear_of(self, corner: Vector?, evening: Evening) -> Camera {
-  panel = corner else return self
-  pivot = xy(@window.x / 2.0, max(footing(@window, evening) * @window.y, panel.y + least_headroom))
-  var zoom = @zoom
-  for (place, reach) in [
-    (evening.player.position, players_head),
-    (evening.kelpie.position, kelpies_head),
-  ] {
-    head = @pixel_of(on_stage(place) + reach * size_at(place))
+// Between their feet and the controls go this many centimeters of the stage, in which a press is on
+// the feet themselves, and then this many pixels, for the tag and for a press that walks inland.
+const underfoot = 14.0
+const landward_room = 36.0
 
-    // Beside the panel the ceiling slopes up, or the picture would jump as a head came under it.
-    // Drawing back moves a head toward the pivot, which may be to its left.
-    ceiling = panel.y - (min(head.x, pivot.x) - panel.x).clamp(0.0, panel.y)
-    if head.y < ceiling {
-      zoom = min(zoom, @zoom * (pivot.y - ceiling) / (pivot.y - head.y))
-    }
-  }
+// In a window that's too small to leave any room, they still get this many pixels.
+const least_headroom = 5.0
 
-  @drawn_back(zoom, pivot)
+// The lowest row of pixels that either may stand on.
+fn Camera.ground(self, panels: Panels, evening: Evening) -> F64 {
+  floor = panels.dock_top - landward_room - underfoot * @zoom
+  max(min(footing(@window, evening) * @window.y, floor), panels.progress_corner.y + least_headroom)
 }
 
-// Widens the picture on the player's side if they're outrunning it. Otherwise they'd catch up with a
-// pointer that's held at the window's edge, and stop there.
-pub fn Camera.abreast_of(self, player: Vector) -> Camera {
+// It never lags behind a walk inland, or the player would catch up with a pointer just below them.
+fn Camera.raised_to(self, ground: F64, evening: Evening) -> Camera {
+  feet = max(on_stage(evening.player.position).y, on_stage(evening.kelpie.position).y)
+  Camera { ..self, focus: xy(@focus.x, max(@focus.y, feet - (ground - @window.y / 2.0) / @zoom)) }
+}
+
+// The pixel that shows a point of something that stands at `place`.
+pub fn Camera.pixel_by(self, place: Vector, point: Vector) -> Vector {
+  @pixel_of(on_stage(place) + point * size_at(place))
+}
+
+// The share of its size that the picture can keep, as it shrinks toward `pivot`, for `head` to
+// clear the progress panel.
+fn clearing_progress(head: Vector, pivot: Vector, corner: Vector) -> F64 {
+  // Beside the panel the ceiling slopes up, or the picture would jump as a head came under it.
+  // Drawing back moves a head toward the pivot, which may be to its left.
+  ceiling = corner.y - (min(head.x, pivot.x) - corner.x).clamp(0.0, corner.y)
+  if head.y < ceiling { (pivot.y - ceiling) / (pivot.y - head.y) } else { 1.0 }
+}
+
+// The same for the buttons, which `point` can go either under or beside. In a window that's too
+// small for that, they stay in the way.
+fn clearing_tools(point: Vector, pivot: Vector, corner: Vector) -> F64 {
+  if point.x <= corner.x or point.y >= corner.y or corner.x <= pivot.x { return 1.0 }
+  beside = (corner.x - pivot.x) / (point.x - pivot.x)
+  if corner.y < pivot.y { max(beside, (pivot.y - corner.y) / (pivot.y - point.y)) } else { beside }
+}
+
+// Widens the picture on the player's side if they're outrunning it. Otherwise they'd catch up with
+// a pointer that's held at the window's edge, and stop there.
+fn Camera.abreast_of(self, player: Vector) -> Camera {
   feet = on_stage(player)
   (shown, needed) = (@window.x / 2.0 / @zoom, (feet.x - @focus.x).abs() + player_room)
   if needed <= shown { return self }
@@ -157,7 +205,9 @@ fn Camera.drawn_back(self, zoom: F64, pivot: Vector) -> Camera {
 pub fn Camera.drift_toward(edit self, goal: Camera, seconds: F64) {
   share = if @window == goal.window { paint.easing(2.5, seconds) } else { 1.0 }
   @focus += (goal.focus - @focus) * share
-  @zoom += (goal.zoom - @zoom) * share
+
+  // Easing the width that's shown, and not the zoom, keeps their feet on one row meanwhile.
+  @zoom = 1.0 / (1.0 / @zoom + (1.0 / goal.zoom - 1.0 / @zoom) * share)
   @window = goal.window
 }
 

@@ -112,8 +112,21 @@ test "it draws back from the progress panel no further than it must, and their f
   )
 
   framed = Camera.framing(evening, window)
-  cleared = framed.clear_of(corner, evening)
+  panels = Panels { progress_corner: corner, tools_corner: xy(window.x, 0.0), dock_top: window.y }
+  cleared = framed.clear_of(panels, evening)
   expect (100.0 * cleared.zoom / framed.zoom).to_fixed(0) == percent
   feet = on_stage(evening.player.position)
   expect (cleared.pixel_of(feet).y - framed.pixel_of(feet).y).abs() < 0.001
+}
+
+test "panels that leave no room between them don't turn the picture over" {
+  evening = Evening { ..Evening.begin(Bond {}, 1), phase: :working }
+  window = xy(each(1.0, 100.0, 320.0), each(1.0, 100.0))
+  panels = Panels {
+    progress_corner: xy(255.0, 146.0),
+    tools_corner: xy(window.x - 52.0, 102.0),
+    dock_top: each(-20.0, 12.0),
+  }
+
+  expect Camera.framing(evening, window).clear_of(panels, evening).zoom > 0.0
 }

@@ -8,7 +8,7 @@ import ../rules/evening { Evening }
 import ../rules/pressure { hold_ms }
 import ../rules/steps { Step }
 import ../rules/vector { Vector, xy }
-import ./camera { Camera }
+import ./camera { Camera, Panels }
 import ./marks { gold }
 import ./paint { Pen, rgb }
 
@@ -20,32 +20,33 @@ const night = "#0d1428"
 // Its tip is at the origin, and it points down.
 const arrow = "M0 0L-12-15H-5V-28H5V-15H12Z"
 
-// The rows of pixels between the panel of progress and the controls.
-pub data Clearing { top: F64, bottom: F64 }
-
 // The tag's middle is this far from whatever it keeps clear of.
 const tag_margin = 18.0
 
-pub fn draw(pen: Pen, view: Camera, evening: Evening, clearing: Clearing) {
+pub fn draw(pen: Pen, view: Camera, evening: Evening, panels: Panels) {
   if evening.phase is not (:working | :on_trial(_, _)) { return }
-  above = pixel_above(view, evening.kelpie.position, 250.0)
-  below = pixel_above(view, evening.kelpie.position, -12.0)
-  x = above.x.clamp(115.0, view.window.x - 115.0)
-  y = (below.y + tag_margin).clamp(clearing.top + tag_margin, clearing.bottom - tag_margin)
+  center = tag_center(view, evening, panels)
   pen.text_align = :center
   pen.text_baseline = :middle
   if evening.player.intent.is_looking { gaze(pen, view, evening) }
   if evening.phase is :on_trial(step, _) {
-    trial_tag(pen, xy(x, y), step, evening)
-    signpost(pen, view, y, step, evening)
+    trial_tag(pen, center, step, evening)
+    signpost(pen, view, center.y, step, evening)
   } else {
-    work_tag(pen, xy(x, y), evening)
-    lesson(pen, xy(x, above.y), evening)
+    work_tag(pen, center, evening)
+    lesson(pen, xy(center.x, pixel_above(view, evening.kelpie.position, 250.0).y), evening)
   }
 }
 
+// The tag goes under the kelpie's hooves, where the camera leaves room for it.
+pub fn tag_center(view: Camera, evening: Evening, panels: Panels) -> Vector {
+  below = pixel_above(view, evening.kelpie.position, -12.0)
+  (top, bottom) = (panels.progress_corner.y + tag_margin, panels.dock_top - tag_margin)
+  xy(below.x.clamp(115.0, view.window.x - 115.0), (below.y + tag_margin).clamp(top, bottom))
+}
+
 fn pixel_above(view: Camera, place: Vector, height: F64) -> Vector {
-  view.pixel_of(camera.on_stage(place) - xy(0.0, height * camera.size_at(place)))
+  view.pixel_by(place, xy(0.0, -height))
 }
 
 fn gaze(pen: Pen, view: Camera, evening: Evening) {

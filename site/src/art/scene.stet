@@ -4,9 +4,9 @@ import ../rules/evening { Evening }
 import ../rules/vector { Vector }
 import ./backdrop
 import ./beach
-import ./camera { Camera, Overlay }
+import ./camera { Camera, Overlay, Panels }
 import ./creature { Creature }
-import ./cues { Clearing }
+import ./cues
 import ./figure { Figure }
 import ./marks
 import ./paint { Pen }
@@ -25,13 +25,12 @@ pub fn Scene.new(evening: Evening, window: Vector) -> Scene {
   Scene { camera: Camera.framing(evening, window) }
 }
 
-// `progress_corner` is the bottom right of the progress panel, while that's showing.
 pub fn Scene.follow(
   edit self,
   evening: Evening,
   window: Vector,
   overlay: Overlay?,
-  progress_corner: Vector?,
+  panels: Panels?,
   seconds: F64,
 ) {
   @time += seconds
@@ -42,14 +41,16 @@ pub fn Scene.follow(
   @creature.follow(evening, @time, seconds)
   @figure.follow(evening, @time, seconds)
   goal = Camera.framing(evening, window, overlay: overlay)
-  @camera.drift_toward(goal.clear_of(progress_corner, evening), seconds)
-
-  // The camera lags behind its goal, and nobody may slip out of sight meanwhile.
-  if evening.phase.is_afoot() { @camera = @camera.abreast_of(evening.player.position) }
-  @camera = @camera.clear_of(progress_corner, evening)
+  @camera.drift_toward(goal.clear_of(panels, evening), seconds)
+  @keep_clear(evening, panels)
 }
 
-pub fn Scene.draw(self, pen: Pen, evening: Evening, clearing: Clearing) {
+// The camera lags behind its goal, and nobody may slip out of sight meanwhile.
+pub fn Scene.keep_clear(edit self, evening: Evening, panels: Panels?) {
+  @camera = @camera.clear_of(panels, evening)
+}
+
+pub fn Scene.draw(self, pen: Pen, evening: Evening, panels: Panels?) {
   pen.save()
   pen.line_cap = :round
   pen.line_join = :round
@@ -59,7 +60,7 @@ pub fn Scene.draw(self, pen: Pen, evening: Evening, clearing: Clearing) {
   marks.draw(pen, evening, @camera.zoom)
   @draw_layers(pen, evening)
   pen.restore()
-  cues.draw(pen, @camera, evening, clearing)
+  if panels is some(covers) { cues.draw(pen, @camera, evening, covers) }
 }
 
 type Layer = reeds | kelpie | player

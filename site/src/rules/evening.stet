@@ -50,11 +50,6 @@ pub fn Phase.verdict(self) -> Verdict? {
   }
 }
 
-// Whether the player has the controls, which wait with them while the kelpie shows a shape.
-pub fn Phase.is_afoot(self) -> Bool {
-  self is :arriving | :working | :on_trial(_, _) | :shifted(_, _) | :bolting | :leaving
-}
-
 // What one release taught.
 pub data Lesson { behavior: Behavior, gain: Int }
 
@@ -163,7 +158,12 @@ pub spec fn Evening.stance_after(self, intent: Intent, ms: Int) -> Stance {
 spec fn Evening.pressure_before(self, intent: Intent, ms: Int) -> Pressure {
   (now, next) = (@kelpie.sense(@player), @stance_after(intent, ms))
   if intent.is_own_step { return now.pressure() }
-  Stance { ..next, pace: now.pace, is_looking: now.is_looking, holds_brush: now.holds_brush }.pressure()
+  Stance {
+    ..next,
+    pace: now.pace,
+    is_looking: now.is_looking,
+    holds_brush: now.holds_brush,
+  }.pressure()
 }
 
 // Whether that moment's step takes them farther from it, by more than a rounding error.
@@ -433,7 +433,12 @@ fn Evening.work(edit self, intent: Intent, ms: Int) -> Lesson? {
   stance = @kelpie.sense(@player)
 
   // A step that isn't the player's own is like one of the kelpie's, and eases nothing.
-  before = (if intent.is_own_step { earlier_stance } else { stance.in_manner_of(earlier_stance) }).pressure()
+  before = (if intent.is_own_step {
+    earlier_stance
+  } else {
+    stance.in_manner_of(earlier_stance)
+  }).pressure()
+
   after = stance.pressure()
   is_release = @tension.feel(before, after, @player.is_giving_ground(@kelpie.position), ms)
   lesson = if is_release { some(@learn()) } else { none }
