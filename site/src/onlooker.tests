@@ -142,7 +142,9 @@ fn find_plaid(tab: BrowserTab) -> (Int, Int) {
   for y in reverse 0..tab.bounding_box(css(".dock")).y.to_int_clamped() by 14 {
     for x in 0..width by max(7, width / 50) {
       // The blurred edges of a red tag have the same color, but they're only a pixel wide.
-      if [(0, 0), (1, 0), (2, 0), (1, 3)].all(((dx, dy)) => is_plaid(pixel_at(tab, x + dx, y + dy))) {
+      if [(0, 0), (1, 0), (2, 0), (1, 3)].all(
+        ((dx, dy)) => is_plaid(pixel_at(tab, x + dx, y + dy))
+      ) {
         return (x, y)
       }
     }

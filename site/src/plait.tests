@@ -19,8 +19,8 @@ fn on_shore(approach: Int = 20) -> BrowserTab {
   tab
 }
 
-// Whether the ribbon is anywhere on the kelpie's side of the window, above that row. If it is, it has
-// to be at least five pixels across, with nothing on the page in front of it.
+// Whether the ribbon is anywhere on the kelpie's side of the window, above that row. If it is, it
+// has to be at least five pixels across, with nothing on the page in front of it.
 fn shows_ribbon(tab: BrowserTab, side: Str, above: Int = 170) -> Bool {
   half = tab.bounding_box(css("#stage")).width / 2.0
   for y in reverse 80..above by 3 {

@@ -242,9 +242,13 @@ pub fn Evening.advance(edit self, intent: Intent, ms: Int) -> Lesson? {
 
   // A retreat lasts from a lesson until a step that goes no farther, or the halt for an offer. It
   // begins with no hold and never makes one, whatever the kelpie makes of its steps.
-  claim if old @phase is :working | :on_trial(_, _) | :arriving | :bolting | :leaving {
-    @player.is_retreating
-      == ((result is not none or keeps_retreating) and @phase is not :sidling(_))
+  spec goes_on = result is not none or keeps_retreating
+  claim if old @phase == :working {
+    @player.is_retreating == (goes_on and @phase is not :sidling(_))
+  }
+
+  claim if is_on_trial or old @phase is :arriving | :bolting | :leaving {
+    @player.is_retreating == keeps_retreating
   }
 
   claim if result is not none or (keeps_retreating and old @tension.held_ms == 0) {
@@ -428,18 +432,13 @@ pub fn Evening.interrupt(edit self) {
 
 // The player moves first, so a release is credited to the behavior that they were looking at.
 fn Evening.work(edit self, intent: Intent, ms: Int) -> Lesson? {
-  earlier_stance = @kelpie.sense(@player)
+  var earlier = @kelpie.sense(@player)
   @walk(intent, F64(ms) / 1000.0)
   stance = @kelpie.sense(@player)
 
   // A step that isn't the player's own is like one of the kelpie's, and eases nothing.
-  before = (if intent.is_own_step {
-    earlier_stance
-  } else {
-    stance.in_manner_of(earlier_stance)
-  }).pressure()
-
-  after = stance.pressure()
+  if not intent.is_own_step { earlier = stance.in_manner_of(earlier) }
+  (before, after) = (earlier.pressure(), stance.pressure())
   is_release = @tension.feel(before, after, @player.is_giving_ground(@kelpie.position), ms)
   lesson = if is_release { some(@learn()) } else { none }
 
