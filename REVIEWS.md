@@ -1,5 +1,7 @@
 # Reviews
 
+Bugs 1 to 4 below have since been fixed, and so has "Pausing can teach".
+
 ## 2027-01-08, of 0e126dd
 
 I read the rules, the page and their claims, and played the built site in Chromium, by keys, mouse and

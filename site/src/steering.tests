@@ -162,3 +162,14 @@ test "a player who was held up by the kelpie can still ease off by looking away,
   game.play(50)
   expect game.evening.lessons.size == 1
 }
+
+test "a pointer that was held up leads the player on once the kelpie is out of the way" {
+  var game = at_rest()
+  game.manner = Intent { is_looking: true, pace: :creep }
+  game.press(game.pixel_of(xy(3.0, 2.0)))
+  for _ in 0..80 { game.play(50) }
+  expect game.pointer?.errand == :held_up and game.evening.tension.is_ready()
+  game.evening.kelpie.position.y = 3.7
+  for _ in 0..200 { game.play(50) }
+  expect game.evening.player.position.x > 1.0 and game.evening.lessons == []
+}
