@@ -1,7 +1,10 @@
 import test_tabs { becomes_true, css, open_tab, wait }
 import ./helpers {
-  advice, all_passed, await_offer, go_to_shore, is_warning, open_game, progress, scene, signs_shown,
+  advice, all_passed, await_offer, is_warning, meters_apart, on_shore, open_game, progress,
+  signs_shown, walk_while,
 }
+import ./rules/bond { Bond }
+import ./rules/habits { Habits }
 
 with test_tabs
 
@@ -15,19 +18,10 @@ test "the page opens on a sunset" {
 
 test "with the trials passed, the last lesson and an honest offer lead across the loch" {
   set_time_limit(5m)
-  tab = open_game()
-  tab.store(
-    :local,
-    "kelpie",
-    `{"evenings":5,"trust":90,"habits":{"approach":90,"stand":90,"accept_brush":75},`
-      + all_passed
-      + "}",
-  )
-  go_to_shore(tab)
+  habits = Habits { approach: 90, stand: 90, accept_brush: 75 }
+  tab = on_shore(save: Bond { evenings: 5, trust: 90, habits, best_times: all_passed })
   tab.click("Brush")
-  tab.key_down("right")
-  expect becomes_true(15s, () => scene(tab).contains(" 2 meters"))
-  tab.key_up("right")
+  walk_while(tab, "right", () => meters_apart(tab) > 2)
   tab.press("space")
   expect becomes_true(15s, () => advice(tab).ends_with("while it's leaning into the brush."))
   tab.press("space")

@@ -1,14 +1,9 @@
 import test_tabs { BrowserTab, css, wait }
-import ./helpers { go_to_shore, meters_apart, open_game }
+import ./helpers { meters_apart, on_shore, open_game }
+import ./rules/bond { Bond }
+import ./rules/habits { Habits }
 
 with test_tabs
-
-fn on_shore() -> BrowserTab {
-  tab = open_game()
-  go_to_shore(tab)
-  expect meters_apart(tab) == 7
-  tab
-}
 
 fn is_pressed(tab: BrowserTab, button: Str) -> Bool {
   tab.attribute(button, "aria-pressed") == "true"
@@ -81,8 +76,7 @@ type Walker = nobody | finger | mouse
 
 test "a tap on any control counts once, whatever is doing the walking" {
   set_time_limit(2m)
-  tab = open_game()
-  tab.store(:local, "kelpie", `{"habits":{"stand":80}}`)
+  tab = open_game(save: Bond { habits: Habits { stand: 80 } })
   tab.click("Go down to the shore")
   match each(Walker.all) {
     :nobody => {}

@@ -1,7 +1,7 @@
 import json
 import test_tabs { BrowserTab, becomes_true, role, wait }
 import ./helpers {
-  advice, await_offer, go_to_shore, open_game, press_on_it, progress, teach_an_approach,
+  advice, await_offer, go_to_shore, on_shore, open_game, press_on_it, progress, teach_an_approach,
 }
 import ./rules/bond { Bond }
 
@@ -17,8 +17,7 @@ test "a reload ends the evening, and keeps what was learned" {
 }
 
 test "a tab gives way to another that's playing, and doesn't save over it" {
-  tab = open_game()
-  go_to_shore(tab)
+  tab = on_shore()
   tab.store(:local, "kelpie", `{"evenings":4,"trust":40}`)
   wait(1s)
   tab.click("Go down to the shore")
@@ -103,8 +102,7 @@ fn carry_out(tab: BrowserTab, deed: Deed, just_before: fn()) {
 test "whatever a tab does, it never replaces a save that it hasn't seen" {
   set_time_limit(2m)
   newer = `{"evenings":9,"trust":90}`
-  tab = open_game()
-  tab.store(:local, "kelpie", `{"evenings":0,"trust":5}`)
+  tab = open_game(save: Bond { evenings: 0, trust: 5 })
   carry_out(tab, each(Deed.all), () => tab.store(:local, "kelpie", newer, is_heard: false))
   wait(250ms)
   kept = json.try_decode<Bond>(tab.stored(:local, "kelpie") else "")
@@ -113,8 +111,7 @@ test "whatever a tab does, it never replaces a save that it hasn't seen" {
 }
 
 test "saving picks up again once there's room" {
-  tab = open_game()
-  tab.store(:local, "kelpie", `{"trust":5}`)
+  tab = open_game(save: Bond { trust: 5 })
   tab.set_storage_full(true)
   teach_an_approach(tab)
   tab.set_storage_full(false)
@@ -128,8 +125,7 @@ test "saving picks up again once there's room" {
 }
 
 test "the buttons can still be tapped when nothing can be saved" {
-  tab = open_game()
-  tab.resize(390, 700)
+  tab = open_game(window: (390, 700))
   tab.set_storage_full(true)
   go_to_shore(tab)
   tab.tap("Look at it")
@@ -146,9 +142,7 @@ fn expect_warning_clear_of(tab: BrowserTab, buttons: [Str]) {
 
 test "a failed save is told of from dusk to nightfall, and never in a button's way" {
   set_time_limit(2m)
-  tab = open_game()
-  tab.resize(390, 700)
-  tab.store(:local, "kelpie", `{"trust":10}`)
+  tab = open_game(save: Bond { trust: 10 }, window: (390, 700))
   expect not tab.is_visible(unsaved_warning)
   tab.set_storage_full(true)
   tab.click("Mute")

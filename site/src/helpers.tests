@@ -3,34 +3,59 @@ import json
 import test_tabs { BrowserTab, becomes_true, css, open_blank_tab, wait }
 import ./rules/bond { Bond }
 import ./rules/habits { Habits }
+import ./rules/trials { BestTimes }
 
-// A small window and few frames keep the tests quick.
-pub fn open_game(has_touch_screen: Bool = false) -> BrowserTab {
+pub const schooled_save = Bond {
+  evenings: 5,
+  trust: 60,
+  habits: Habits { approach: 100, stand: 100, accept_brush: 100, shy: 0, rear: 0 },
+}
+
+pub const brush_save = Bond { trust: 60, habits: Habits { stand: 85, accept_brush: 85 } }
+
+pub const all_passed = BestTimes { lead: 9000, stay: 9000, groom: 9000 }
+
+// Opens the game at its title. A small window and few frames keep the tests quick. A touch screen
+// has larger buttons.
+pub fn open_game(
+  save: Bond? = none,
+  window: (Int, Int) = (800, 600),
+  has_touch_screen: Bool = false,
+) -> BrowserTab {
   tab = open_blank_tab()
   if has_touch_screen { tab.add_touch_screen() }
-  tab.resize(800, 600)
+  if save is some(bond) { store_save(tab, bond) }
+  tab.resize(window.0, window.1)
   tab.set_frame_rate(4)
   tab.visit("/")
   tab
 }
 
-pub fn scene(tab: BrowserTab) -> Text { tab.attribute(css("#stage"), "aria-label") else "" }
-
-pub fn go_to_shore(tab: BrowserTab) {
-  tab.click("Go down to the shore")
-  expect becomes_true(10s, () => scene(tab).contains("meters"))
-}
-
-// A touch screen has larger buttons.
-pub fn on_phone(width: Int, height: Int, save: Str) -> BrowserTab {
-  tab = open_game(has_touch_screen: true)
-  tab.resize(width, height)
-  tab.store(:local, "kelpie", save)
+// The same, once the kelpie has come ashore, seven meters to the player's right.
+pub fn on_shore(
+  save: Bond? = none,
+  window: (Int, Int) = (800, 600),
+  has_touch_screen: Bool = false,
+) -> BrowserTab {
+  tab = open_game(save: save, window: window, has_touch_screen: has_touch_screen)
   go_to_shore(tab)
+  expect meters_apart(tab) == 7
   tab
 }
 
-pub const brush_save = `{"trust":60,"habits":{"stand":85,"accept_brush":85}}`
+// A page that's open hears of this as it would of another tab's play.
+pub fn store_save(tab: BrowserTab, bond: Bond) { tab.store(:local, "kelpie", json.encode(bond)) }
+
+pub fn go_to_shore(tab: BrowserTab) {
+  tab.click("Go down to the shore")
+  await_landing(tab)
+}
+
+pub fn await_landing(tab: BrowserTab) {
+  expect becomes_true(10s, () => scene(tab).contains("meters"))
+}
+
+pub fn scene(tab: BrowserTab) -> Text { tab.attribute(css("#stage"), "aria-label") else "" }
 
 pub fn dock_top(tab: BrowserTab) -> F64 { tab.bounding_box(css(".dock")).y }
 
@@ -42,14 +67,6 @@ pub fn progress(tab: BrowserTab) -> List<Text> { tab.texts(css(".progress dd")) 
 // The panel leaves out the vices, but every lesson is saved as it's learned.
 pub fn saved_habits(tab: BrowserTab) -> Habits {
   json.decode<Bond>(tab.stored(:local, "kelpie") else panic("Nothing is saved.")).habits
-}
-
-// Looks at the kelpie, and walks up until it's felt.
-pub fn press_on_it(tab: BrowserTab) {
-  tab.press("space")
-  tab.key_down("right")
-  wait(2s)
-  tab.key_up("right")
 }
 
 pub fn await_offer(tab: BrowserTab) {
@@ -67,20 +84,6 @@ pub fn signs_shown(tab: BrowserTab) -> List<Text> {
 pub fn is_warning(sign: Str) -> Bool {
   ["pinned", "flicking", "lashing", "clamped", "Coiled", "Tipping"].any(word => sign.contains(word))
 }
-
-// Plays the start of a first evening, and rewards one approach.
-pub fn teach_an_approach(tab: BrowserTab) {
-  go_to_shore(tab)
-  press_on_it(tab)
-  expect becomes_true(20s, () => advice(tab).ends_with("while it's coming closer."))
-  tab.press("space")
-  wait(250ms)
-}
-
-pub const schooled_save = `{"evenings":5,"trust":60,"habits":{"approach":100,"stand":100,"accept_brush":100,"shy":0,"rear":0}}`
-
-// This goes in a save, as one of its fields.
-pub const all_passed = `"best_times":{"lead":9000,"stay":9000,"groom":9000}`
 
 pub fn meters_apart(tab: BrowserTab) -> Int {
   scene(tab).words().list()[3].to_int() else panic("The scene gives no distance.")
@@ -104,12 +107,34 @@ pub fn walk_while(tab: BrowserTab, key: Str, goes_on: fn() -> Bool) {
   tab.key_up(key)
 }
 
+// Walks until the kelpie is three meters off, which is near enough to ask for a trial.
+pub fn walk_up(tab: BrowserTab) { walk_while(tab, ways(tab).0, () => meters_apart(tab) > 3) }
+
+// Looks at a kelpie that has just landed, and walks up until it's felt.
+pub fn press_on_it(tab: BrowserTab) {
+  tab.press("space")
+  hold_key(tab, "right", 2s)
+}
+
+// Plays the start of a first evening, and rewards one approach.
+pub fn teach_an_approach(tab: BrowserTab) {
+  go_to_shore(tab)
+  press_on_it(tab)
+  expect becomes_true(20s, () => advice(tab).ends_with("while it's coming closer."))
+  tab.press("space")
+  wait(250ms)
+}
+
+pub fn start_trial(tab: BrowserTab, title: Str) {
+  tab.press("t")
+  tab.click("Start {title}")
+}
+
 // Walks up to the kelpie, and does as the advice says until it's a seal.
 pub fn pass_groom(tab: BrowserTab) {
   (toward, away) = ways(tab)
-  walk_while(tab, toward, () => meters_apart(tab) > 3)
-  tab.press("t")
-  tab.click("Start Groom")
+  walk_up(tab)
+  start_trial(tab, "Groom")
   tab.press("b")
   wait(250ms)
   for _ in 0..3 {
@@ -120,11 +145,4 @@ pub fn pass_groom(tab: BrowserTab) {
 
   expect scene(tab) == "The kelpie has become a seal."
   tab.press("b")
-}
-
-// Walks right until the kelpie is near enough to be asked for a trial.
-pub fn walk_up(tab: BrowserTab) {
-  tab.key_down("right")
-  expect becomes_true(10s, () => meters_apart(tab) <= 3)
-  tab.key_up("right")
 }

@@ -1,11 +1,12 @@
 import test_tabs { becomes_true, css, wait }
-import ./helpers { advice, go_to_shore, on_phone, open_game, press_on_it, progress, scene, walk_up }
+import ./helpers { advice, on_shore, open_game, press_on_it, progress, scene, start_trial, walk_up }
+import ./rules/bond { Bond }
+import ./rules/habits { Habits }
 
 with test_tabs
 
 test "doing as the advice says teaches the lesson that it names" {
-  tab = open_game()
-  go_to_shore(tab)
+  tab = on_shore()
   expect tab.texts(css(".progress dt")) == ["Trust", "Approach", "Stand", "Accept the brush"]
   expect progress(tab) == ["0", "20", "20", "15"]
   press_on_it(tab)
@@ -21,8 +22,11 @@ test "doing as the advice says teaches the lesson that it names" {
 
 test "at the end of the beach, the advice gives a way to ease off that works there" {
   set_time_limit(2m)
-  tab = open_game()
-  tab.store(:local, "kelpie", `{"trust":60,"habits":{"approach":100,"stand":85,"graze":0,"shy":0}}`)
+  tab = open_game(save: Bond {
+    trust: 60,
+    habits: Habits { approach: 100, stand: 85, graze: 0, shy: 0 },
+  })
+
   tab.click("Go down to the shore")
   tab.press("b")
   tab.press("3")
@@ -41,8 +45,7 @@ test "at the end of the beach, the advice gives a way to ease off that works the
 }
 
 test "the gauge shows the pressure, and a charge sends the kelpie bolting" {
-  tab = open_game()
-  go_to_shore(tab)
+  tab = on_shore()
   expect tab.attribute(css(".gauge"), "aria-valuenow") == "4"
   tab.press("space")
   wait(250ms)
@@ -54,9 +57,10 @@ test "the gauge shows the pressure, and a charge sends the kelpie bolting" {
 }
 
 test "the panels fit a small phone, and keep clear of each other" {
-  tab = open_game()
-  tab.resize(340, 640)
-  tab.store(:local, "kelpie", `{"evenings":9,"trust":100,"habits":{"stand":80}}`)
+  tab = open_game(
+    save: Bond { evenings: 9, trust: 100, habits: Habits { stand: 80 } },
+    window: (340, 640),
+  )
   tab.click("Go down to the shore")
   for panel in [css(".dock"), css(".progress")] {
     box = tab.bounding_box(panel)
@@ -66,9 +70,7 @@ test "the panels fit a small phone, and keep clear of each other" {
 }
 
 test "in a short window, the panel folds to the trust and the light, and one tap shows the rest" {
-  tab = open_game()
-  tab.resize(each(320, 640), 320)
-  tab.store(:local, "kelpie", `{"evenings":11,"trust":30}`)
+  tab = open_game(save: Bond { evenings: 11, trust: 30 }, window: (each(320, 640), 320))
   tab.click("Go down to the shore")
   expect progress(tab) == ["30"] and tab.has_text(css(".progress header"), " 70s of light")
   expect not tab.is_visible("Teach it to approach, and to stand.")
@@ -89,10 +91,10 @@ test "in a short window, the panel folds to the trust and the light, and one tap
 
 test "in a short window, the panel folds by itself for as long as a failure's reason is told" {
   set_time_limit(2m)
-  tab = on_phone(320, 320, `{"trust":60,"habits":{"stand":60,"graze":100}}`)
+  save = Bond { trust: 60, habits: Habits { stand: 60, graze: 100 } }
+  tab = on_shore(save: save, window: (320, 320), has_touch_screen: true)
   walk_up(tab)
-  tab.press("t")
-  tab.click("Start Stay")
+  start_trial(tab, "Stay")
   tab.click("Lessons and goal")
   expect progress(tab).size == 4
   expect becomes_true(4s, () => advice(tab).starts_with("Failed"))
@@ -102,9 +104,7 @@ test "in a short window, the panel folds by itself for as long as a failure's re
 }
 
 test "the bars and the gauge are drawn to their figures" {
-  tab = open_game()
-  tab.store(:local, "kelpie", `{"trust":30,"habits":{"approach":60}}`)
-  go_to_shore(tab)
+  tab = on_shore(save: Bond { trust: 30, habits: Habits { approach: 60 } })
   wait(250ms)
   track = tab.bounding_boxes(css(".track"))[0].width
   expect tab.bounding_boxes(css(".fill")).map(box => percent(box.width, track)) == [30, 60, 20, 15]
@@ -117,23 +117,27 @@ test "the bars and the gauge are drawn to their figures" {
 fn percent(part: F64, whole: F64) -> Int { (100.0 * part / whole).round().to_int_clamped() }
 
 test "a save from before the trials keeps its figures, and the panel shows each trial once passed" {
-  old_save = `{"evenings":8,"trust":90,"habits":{"approach":100,"stand":100,"accept_brush":100}`
-  (rest, passed, goal) = each(
-    ("}", "", "Press Trial, and pass Lead."),
+  // These are written out, since an old save lacks fields that today's would have.
+  (save, passed, goal) = each(
     (
-      `,"has_crossed":true}`,
+      `{"evenings":8,"trust":90,"habits":{"approach":100,"stand":100,"accept_brush":100}}`,
+      "",
+      "Press Trial, and pass Lead.",
+    ),
+    (
+      `{"evenings":8,"trust":90,"habits":{"approach":100,"stand":100,"accept_brush":100},"has_crossed":true}`,
       "",
       "You have crossed the loch. To cross again, pass its three trials.",
     ),
     (
-      `,"best_times":{"lead":9000,"groom":9000}}`,
+      `{"evenings":8,"trust":90,"habits":{"approach":100,"stand":100,"accept_brush":100},"best_times":{"lead":9000,"groom":9000}}`,
       "Lead passed; Groom passed",
       "Press Trial, and pass Stay.",
     ),
   )
 
   tab = open_game()
-  tab.store(:local, "kelpie", old_save + rest)
+  tab.store(:local, "kelpie", save)
   tab.click("Go down to the shore")
   expect progress(tab) == ["90", "100", "100", "100"] and tab.is_visible(goal)
   expect tab.count(css(".passes li")) == 3

@@ -1,12 +1,11 @@
 import test_tabs { BrowserTab, becomes_true, css, wait }
-import ./helpers { await_offer, go_to_shore, is_warning, open_game, progress, signs_shown }
+import ./helpers { await_offer, is_warning, on_shore, progress, signs_shown }
+import ./rules/bond { Bond }
 
 with test_tabs
 
 fn at_first_offer() -> BrowserTab {
-  tab = open_game()
-  tab.store(:local, "kelpie", `{"trust":10}`)
-  go_to_shore(tab)
+  tab = on_shore(save: Bond { trust: 10 })
 
   // There's nothing to accept yet.
   tab.press("y")
@@ -48,8 +47,7 @@ test "climbing onto a trick ends in a soaking" {
 
 test "a key that was already held down never answers" {
   set_time_limit(2m)
-  tab = open_game()
-  go_to_shore(tab)
+  tab = on_shore()
   tab.key_down("y")
   await_offer(tab)
   tab.key_repeat("y")
@@ -61,8 +59,7 @@ test "a key that was already held down never answers" {
 
 test "a key that's tapped as the offer appears can't answer before the signs are drawn" {
   set_time_limit(2m)
-  tab = open_game()
-  go_to_shore(tab)
+  tab = on_shore()
   while not tab.is_visible("Climb on") { wait(250ms) }
   tab.press("y")
   wait(750ms)

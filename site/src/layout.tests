@@ -1,8 +1,10 @@
 // These set the real panels beside what's really drawn, in windows on each side of every size at
 // which the styles change.
 import test_tabs { BrowserTab, TestColor, css, wait }
-import ./helpers { advice, dock_top, go_to_shore, open_game, walk_up }
+import ./helpers { advice, dock_top, on_shore, start_trial, walk_up }
 import ./onlooker { find_feet }
+import ./rules/bond { Bond }
+import ./rules/habits { Habits, Strength }
 
 with test_tabs
 
@@ -36,16 +38,12 @@ fn expect_room(tab: BrowserTab, width: Int) {
 type Moment = training | trial | failure
 
 // The notebook holds the game at that moment, and the picture goes on behind it.
-fn held_at(moment: Moment, has_touch_screen: Bool, stand: Int) -> BrowserTab {
-  tab = open_game(has_touch_screen: has_touch_screen)
-  tab.resize(320, 320)
-  habits = `{"graze":100,"shy":0,"stand":` + "{stand}}"
-  tab.store(:local, "kelpie", `{"trust":100,"has_crossed":true,"habits":` + habits + "}")
-  go_to_shore(tab)
+fn held_at(moment: Moment, has_touch_screen: Bool, stand: Strength) -> BrowserTab {
+  save = Bond { trust: 100, has_crossed: true, habits: Habits { graze: 100, shy: 0, stand } }
+  tab = on_shore(save: save, window: (320, 320), has_touch_screen: has_touch_screen)
   walk_up(tab)
   if moment != :training {
-    tab.press("t")
-    tab.click("Start Stay")
+    start_trial(tab, "Stay")
     tab.press("space")
   }
 
@@ -63,7 +61,7 @@ test "in any window, the controls leave 30 pixels below their feet, and the tag 
   set_time_limit(10m)
 
   // The brush comes once it has learned to stand.
-  (moment, has_touch_screen, stand) = each<(Moment, Bool, Int)>(
+  (moment, has_touch_screen, stand) = each<(Moment, Bool, Strength)>(
     (:training, true, 79),
     (:trial, true, 80),
     (:failure, true, 80),

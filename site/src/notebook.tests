@@ -1,9 +1,10 @@
 import test_tabs { BrowserTab, css, role, wait }
-import ./helpers { go_to_shore, open_game, scene }
+import ./helpers { go_to_shore, on_shore, open_game, scene }
 import ./onlooker { is_coat }
 
 with test_tabs
 
+// This is written out, so that the names in a save are tested too.
 const saved_game = `{"evenings":4,"trust":41,"offers":7,"offers_read_right":5,"soakings":1,`
   + `"known_signs":["tail_loose","ears_pinned"],"best_times":{"lead":9020,"groom":12460},`
   + `"habits":{"approach":81,"stand":62,"accept_brush":15,"graze":33,"shy":24,"rear":12}}`
@@ -77,8 +78,7 @@ test "starting over asks first, and lasts" {
 }
 
 test "the evening waits for the notebook, which lets go of a held key" {
-  tab = open_game()
-  go_to_shore(tab)
+  tab = on_shore()
   tab.press("3")
   tab.key_down("right")
   tab.click("Notebook")

@@ -1,23 +1,16 @@
 // These groom the kelpie on the page, and look for its ribbon on the canvas.
 import test_tabs { BoundingBox, BrowserTab, becomes_true, css, role, wait }
 import ./helpers {
-  advice, await_offer, brush_save, dock_top, go_to_shore, on_phone, open_game, pass_groom, progress,
-  scene, signs_shown, walk_while,
+  advice, await_offer, brush_save, dock_top, go_to_shore, hold_key, on_shore, open_game, pass_groom,
+  progress, scene, signs_shown, start_trial, store_save, walk_while,
 }
 import ./onlooker { is_ribbon }
+import ./rules/bond { Bond }
+import ./rules/habits { Habits }
 
 with test_tabs
 
 const plait_words = "The kelpie's tail is plaited, and tied with a red ribbon."
-
-fn on_shore(approach: Int = 20) -> BrowserTab {
-  tab = open_game()
-  tab.resize(320, 320)
-  habits = `{"stand":85,"accept_brush":85,"approach":` + "{approach}}"
-  tab.store(:local, "kelpie", `{"trust":60,"habits":` + habits + "}")
-  go_to_shore(tab)
-  tab
-}
 
 // Whether the ribbon is anywhere on the kelpie's side of the window, above that row. If it is, it
 // has to be at least five pixels across, with nothing on the page in front of it.
@@ -46,17 +39,13 @@ fn is_plaited(tab: BrowserTab, side: Str = "right") -> Bool {
 test "after the seal its ribbon is in plain sight, facing either way, in the smallest windows" {
   set_time_limit(5m)
   side = each("right", "left")
-  tab = open_game()
-  tab.resize(320, 320)
-  tab.store(:local, "kelpie", `{"trust":60,"habits":{"stand":85,"accept_brush":85}}`)
+  tab = open_game(save: brush_save, window: (320, 320))
   tab.click("Go down to the shore")
 
   // If the player strides off to the right, it comes ashore on their left.
   if side == "left" {
     tab.press("3")
-    tab.key_down("right")
-    wait(5s)
-    tab.key_up("right")
+    hold_key(tab, "right", 5s)
     tab.press("2")
   }
 
@@ -81,7 +70,7 @@ test "after the seal its ribbon is in plain sight, facing either way, in the sma
 
 test "on a narrow phone, the ribbon is in plain sight once the horse is back" {
   set_time_limit(3m)
-  tab = on_phone(320, 568, brush_save)
+  tab = on_shore(save: brush_save, window: (320, 568), has_touch_screen: true)
   pass_groom(tab)
   wait(3250ms)
   expect scene(tab).ends_with(plait_words)
@@ -92,11 +81,11 @@ test "on a narrow phone, the ribbon is in plain sight once the horse is back" {
 
 test "the otter has no ribbon, the horse that follows has, and a bolt shakes it out" {
   set_time_limit(5m)
-  tab = on_shore(approach: 100)
+  habits = Habits { approach: 100, stand: 85, accept_brush: 85 }
+  tab = on_shore(save: Bond { trust: 60, habits }, window: (320, 320))
   pass_groom(tab)
   wait(3s)
-  tab.press("t")
-  tab.click("Start Lead")
+  start_trial(tab, "Lead")
   expect is_plaited(tab)
   tab.press("1")
   walk_while(tab, "left", () => scene(tab).contains("next mark"))
@@ -114,14 +103,13 @@ test "the otter has no ribbon, the horse that follows has, and a bolt shakes it 
 
 test "the ribbon still shows on a rearing kelpie, under long advice in the smallest window" {
   set_time_limit(5m)
-  tab = open_game()
-  tab.resize(320, 320)
-  tab.store(:local, "kelpie", `{"trust":95,"habits":{"stand":85,"accept_brush":85,"rear":60}}`)
-  go_to_shore(tab)
+  tab = on_shore(
+    save: Bond { trust: 95, habits: Habits { stand: 85, accept_brush: 85, rear: 60 } },
+    window: (320, 320),
+  )
   pass_groom(tab)
   wait(3s)
-  tab.press("t")
-  tab.click("Start Stay")
+  start_trial(tab, "Stay")
   tab.press("space")
   expect becomes_true(20s, () => advice(tab).starts_with("Failed: its attention ran out"))
   wait(2s)
@@ -138,16 +126,15 @@ fn noted_tails(tab: BrowserTab) -> List<Text> {
 
 test "it gives an honest ride plaited, and the card and the notebook picture the plait" {
   set_time_limit(5m)
-  tab = open_game()
+  tab = open_game(window: (320, 320))
 
-  // The dice of the third evening give the offer that this needs.
+  // The third throw of the dice gives the offer that this needs, on a first evening.
   for _ in 0..2 {
     tab.click("Go down to the shore")
     tab.reload()
   }
 
-  tab.resize(320, 320)
-  tab.store(:local, "kelpie", `{"trust":95,"habits":{"stand":85,"accept_brush":85}}`)
+  store_save(tab, Bond { ..brush_save, trust: 95 })
   go_to_shore(tab)
   pass_groom(tab)
   await_offer(tab)

@@ -1,20 +1,24 @@
 // These play on the page, and see that the kelpie learns only when the player chooses to ease off.
 import test_tabs { BrowserTab, becomes_true, css, wait }
 import ./helpers {
-  advice, go_to_shore, hold_key, meters_apart, open_game, saved_habits, scene, walk_up, walk_while,
+  advice, await_landing, hold_key, meters_apart, on_shore, open_game, saved_habits, scene, walk_up,
+  walk_while,
 }
 import ./onlooker { find_feet }
+import ./rules/bond { Bond }
+import ./rules/habits { Habits }
 
 with test_tabs
 
 test "a diagonal retreat that goes on along the inland edge teaches once" {
   set_time_limit(3m)
-  tab = open_game()
-  tab.resize(320, 320)
-  tab.store(:local, "kelpie", `{"evenings":3,"trust":60,"habits":{"stand":85}}`)
+  tab = open_game(
+    save: Bond { evenings: 3, trust: 60, habits: Habits { stand: 85 } },
+    window: (320, 320),
+  )
   tab.click("Go down to the shore")
   hold_key(tab, "up", 1s)
-  expect becomes_true(10s, () => scene(tab).contains("meters"))
+  await_landing(tab)
   tab.set_frame_rate(20)
   tab.press("3")
   hold_key(tab, "down", 1s)
@@ -61,10 +65,10 @@ fn is_tag_lit(tab: BrowserTab) -> Bool {
 
 // The player stands four meters off with their gaze on, and the tag is green.
 fn with_tag_green() -> BrowserTab {
-  tab = open_game()
-  tab.resize(320, 320)
-  tab.store(:local, "kelpie", `{"evenings":3,"trust":80,"habits":{"approach":60,"stand":70}}`)
-  go_to_shore(tab)
+  tab = on_shore(
+    save: Bond { evenings: 3, trust: 80, habits: Habits { approach: 60, stand: 70 } },
+    window: (320, 320),
+  )
   tab.press("space")
   walk_while(tab, "right", () => meters_apart(tab) > 4)
   expect becomes_true(10s, () => advice(tab).starts_with("Now!"))
@@ -148,10 +152,10 @@ test "a pause from a standstill keeps the hold" {
 
 // The player has stood three meters off for a moment, and has just turned their gaze on it.
 fn three_meters_off() -> BrowserTab {
-  tab = open_game()
-  tab.resize(800, 450)
-  tab.store(:local, "kelpie", `{"evenings":3,"trust":60,"habits":{"approach":80,"stand":85}}`)
-  go_to_shore(tab)
+  tab = on_shore(
+    save: Bond { evenings: 3, trust: 60, habits: Habits { approach: 80, stand: 85 } },
+    window: (800, 450),
+  )
   walk_up(tab)
   wait(1500ms)
   tab.click("Look at it")

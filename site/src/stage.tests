@@ -2,13 +2,14 @@
 import test_tabs { BoundingBox, BrowserTab, TestColor, becomes_true, css, role, wait }
 import ./art/camera { Camera }
 import ./helpers {
-  advice, all_passed, await_offer, brush_save, dock_top, go_to_shore, hold_key, is_warning,
-  meters_apart, on_phone, open_game, pass_groom, press_on_it, progress, scene, schooled_save,
-  signs_shown, walk_up,
+  advice, all_passed, await_landing, await_offer, brush_save, dock_top, go_to_shore, hold_key,
+  is_warning, meters_apart, on_shore, open_game, pass_groom, press_on_it, progress, scene,
+  schooled_save, signs_shown, start_trial, walk_up,
 }
 import ./onlooker { Onlooker, find_feet, is_bonnet, is_coat, is_weed }
 import ./rules/bond { Bond }
 import ./rules/evening { Evening }
+import ./rules/habits { Habits }
 import ./rules/offer { Offer }
 import ./rules/signs { Sign }
 import ./rules/vector { Vector, xy }
@@ -29,8 +30,7 @@ fn tag_colors(tab: BrowserTab) -> List<TestColor> {
 }
 
 test "the tag lights up green for a lesson and red for a vice, once the pressure is held" {
-  tab = open_game()
-  go_to_shore(tab)
+  tab = on_shore()
   expect tag_colors(tab) == []
   press_on_it(tab)
   expect becomes_true(10s, () => advice(tab).starts_with("Now!"))
@@ -40,11 +40,11 @@ test "the tag lights up green for a lesson and red for a vice, once the pressure
 }
 
 // Holds the pressure on a kelpie that won't bolt or shy, and that has earned the brush's button.
-fn light_the_tag(tab: BrowserTab) {
-  tab.store(:local, "kelpie", `{"trust":70,"habits":{"stand":80,"shy":0}}`)
-  go_to_shore(tab)
+fn with_tag_lit(window: (Int, Int)) -> BrowserTab {
+  tab = on_shore(save: Bond { trust: 70, habits: Habits { stand: 80, shy: 0 } }, window: window)
   press_on_it(tab)
   expect becomes_true(10s, () => advice(tab).starts_with("Now!"))
+  tab
 }
 
 // Whether the tag's color is anywhere in a box of the canvas.
@@ -60,16 +60,13 @@ fn is_tag_in(tab: BrowserTab, box: BoundingBox) -> Bool {
 }
 
 test "on a small phone, the controls don't hide the tag" {
-  tab = open_game()
-  tab.resize(320, 480)
-  light_the_tag(tab)
+  tab = with_tag_lit((320, 480))
   expect not is_tag_in(tab, tab.bounding_box(css(".dock")))
 }
 
 test "in a window of any shape, the lit tag is between the panels and behind neither" {
   set_time_limit(2m)
-  tab = open_game()
-  light_the_tag(tab)
+  tab = with_tag_lit((800, 600))
   for (width, height) in [(320, 320), (320, 568), (280, 653), (390, 700), (568, 260), (640, 320)] {
     tab.resize(width, height)
     wait(250ms)
@@ -109,9 +106,7 @@ fn expect_heads_below_panel(tab: BrowserTab) {
 test "in a short window, the progress panel hides neither head, and gives the trust and the light" {
   set_time_limit(2m)
   width = each(640, 320)
-  tab = open_game()
-  tab.resize(width, 320)
-  go_to_shore(tab)
+  tab = on_shore(window: (width, 320))
   tab.key_down("right")
   wait(2s)
   expect_heads_below_panel(tab)
@@ -123,13 +118,10 @@ test "in a short window, the progress panel hides neither head, and gives the tr
 test "from the front or the back of the beach, no head is behind the panel, however tall it grows" {
   set_time_limit(5m)
   key = each("up", "down")
-  tab = open_game()
-  tab.store(:local, "kelpie", `{"trust":100,"has_crossed":true,"habits":{"rear":0}}`)
+  tab = open_game(save: Bond { trust: 100, has_crossed: true, habits: Habits { rear: 0 } })
   tab.set_storage_full(true)
   go_to_shore(tab)
-  tab.key_down(key)
-  wait(1500ms)
-  tab.key_up(key)
+  hold_key(tab, key, 1500ms)
   for (width, height) in [(320, 320), (640, 320), (844, 390), (480, 450), (700, 510), (1024, 560)] {
     tab.resize(width, height)
     wait(250ms)
@@ -155,8 +147,7 @@ fn comes_and_goes(is_there: fn() -> Bool) -> Bool {
 
 test "an offer's warnings are there to be seen" {
   set_time_limit(2m)
-  tab = open_game()
-  go_to_shore(tab)
+  tab = on_shore()
   await_offer(tab)
   tab.resize(1280, 720)
   tab.set_frame_rate(20)
@@ -185,9 +176,7 @@ fn offer_at_end(facing: F64) -> Evening {
 
 fn stride_to_end(tab: BrowserTab, key: Str) {
   tab.press("3")
-  tab.key_down(key)
-  wait(6s)
-  tab.key_up(key)
+  hold_key(tab, key, 6s)
 }
 
 // If there's an evening to begin, this begins it, and strides off by holding `key`.
@@ -218,14 +207,10 @@ fn await_offer_at_end(tab: BrowserTab, key: Str) {
 const windows = [(320, 320, 2.0), (640, 320, 1.0), (320, 480, 1.5), (960, 540, 1.0)]
 
 // A gentle kelpie offers most often.
-fn open_gentle_game() -> BrowserTab {
-  tab = open_game()
-  tab.store(
-    :local,
-    "kelpie",
-    `{"trust":100,"habits":{"approach":80,"stand":80,"accept_brush":80},` + all_passed + "}",
-  )
-  tab
+const gentle_save = Bond {
+  trust: 100,
+  habits: Habits { approach: 80, stand: 80, accept_brush: 80 },
+  best_times: all_passed,
 }
 
 // Refuses the offer that's showing. If it has an unseen sign, all three are first read from the
@@ -256,7 +241,7 @@ fn titles(is_wanted: fn(Sign) -> Bool) -> List<Text> {
 
 // Refuses offers until every sign but the plait has been read.
 fn read_every_sign(key: Str, facing: F64) {
-  tab = open_gentle_game()
+  tab = open_game(save: gentle_save)
   var unseen = titles(sign => sign != :tail_plaited)
   while not unseen.is_empty() {
     await_offer_at_end(tab, key)
@@ -277,14 +262,14 @@ test "an unplaited kelpie's twelve signs are in plain sight when it faces right"
 // Grooms it each evening, and refuses offers until the plait has been read beside every sign of the
 // ears and the weight.
 fn read_plaited_signs(key: Str, facing: F64) {
-  tab = open_gentle_game()
+  tab = open_game(save: gentle_save)
   var unseen = titles(sign => sign.part != :tail)
   while not unseen.is_empty() {
     tab.resize(320, 320)
     tab.set_frame_rate(4)
     if begins_evening(tab, key) {
       tab.press("2")
-      expect becomes_true(10s, () => scene(tab).contains("meters"))
+      await_landing(tab)
       pass_groom(tab)
 
       // The offer that waited for the trial comes before there's time to get back to the end.
@@ -407,33 +392,36 @@ fn pass_by_touch(tab: BrowserTab, trial: Str, shape: Str) {
   expect_heads_below_panel(tab)
 }
 
-fn in_smallest_windows() -> BrowserTab {
-  tab = open_game()
-  tab.resize(each(320, 640), 320)
-  tab.store(:local, "kelpie", schooled_save)
+const smallest_windows = [(320, 320), (640, 320)]
+
+test "in the smallest windows, an evening is begun by touch" {
+  tab = open_game(window: each(smallest_windows))
   tab.tap("Go down to the shore")
-  expect becomes_true(10s, () => scene(tab).contains("meters"))
-  tab
+  await_landing(tab)
 }
 
 test "in the smallest windows, Lead is started and passed by touch, with its line or an arrow in sight" {
   set_time_limit(5m)
-  pass_by_touch(in_smallest_windows(), "Lead", "an otter")
+  tab = on_shore(save: schooled_save, window: each(smallest_windows))
+  pass_by_touch(tab, "Lead", "an otter")
 }
 
 test "in the smallest windows, Stay is started and passed by touch, with its next mark in sight" {
   set_time_limit(5m)
-  pass_by_touch(in_smallest_windows(), "Stay", "a heron")
+  tab = on_shore(save: schooled_save, window: each(smallest_windows))
+  pass_by_touch(tab, "Stay", "a heron")
 }
 
 test "in the smallest windows, Groom is started and passed by touch, with each toss in sight" {
   set_time_limit(5m)
-  pass_by_touch(in_smallest_windows(), "Groom", "a seal")
+  tab = on_shore(save: schooled_save, window: each(smallest_windows))
+  pass_by_touch(tab, "Groom", "a seal")
 }
 
 test "on a narrow phone, Stay is passed by presses on the beach, with its next mark in sight" {
   set_time_limit(5m)
-  pass_by_touch(on_phone(320, 568, brush_save), "Stay", "a heron")
+  tab = on_shore(save: brush_save, window: (320, 568), has_touch_screen: true)
+  pass_by_touch(tab, "Stay", "a heron")
 }
 
 // Nothing as pale as its coat reaches down to the controls, or nearly.
@@ -444,10 +432,9 @@ fn expect_kelpie_above_dock(tab: BrowserTab) {
 
 test "on a narrow phone, both of them are in sight above the reason for a failure" {
   set_time_limit(3m)
-  tab = on_phone(320, 568, brush_save)
+  tab = on_shore(save: brush_save, window: (320, 568), has_touch_screen: true)
   walk_up(tab)
-  tab.press("t")
-  tab.click("Start Stay")
+  start_trial(tab, "Stay")
   while not advice(tab).starts_with("Failed") { wait(250ms) }
   expect_kelpie_above_dock(tab)
   feet = find_feet(tab)
@@ -457,8 +444,9 @@ test "on a narrow phone, both of them are in sight above the reason for a failur
 
 test "on a short phone, a press on the beach takes a cornered player round the kelpie" {
   set_time_limit(3m)
-  habits = `{"approach":100,"stand":100,"graze":0,"shy":0,"rear":0}`
-  tab = on_phone(375, 553, `{"evenings":3,"trust":60,"habits":` + habits + "}")
+  habits = Habits { approach: 100, stand: 100, graze: 0, shy: 0, rear: 0 }
+  save = Bond { evenings: 3, trust: 60, habits }
+  tab = on_shore(save: save, window: (375, 553), has_touch_screen: true)
   hold_key(tab, "left", 6s)
   await_offer(tab)
   tab.tap("Not this time")
@@ -473,12 +461,9 @@ test "on a short phone, a press on the beach takes a cornered player round the k
 
 test "in a trial, in a window of any shape, there's beach to press between their feet and the dock" {
   set_time_limit(2m)
-  tab = open_game()
-  tab.store(:local, "kelpie", schooled_save)
-  go_to_shore(tab)
+  tab = on_shore(save: schooled_save)
   walk_up(tab)
-  tab.press("t")
-  tab.click("Start Stay")
+  start_trial(tab, "Stay")
 
   // The row of their feet doesn't depend on where they stand.
   evening = Evening { ..Evening.begin(Bond {}, 1), phase: :on_trial(:go_behind, 0) }

@@ -1,16 +1,11 @@
 import test_tabs { BrowserTab, becomes_true, css, role, wait }
 import ./helpers {
-  advice, go_to_shore, meters_apart, open_game, progress, scene, schooled_save, walk_up,
+  advice, meters_apart, on_shore, progress, scene, schooled_save, start_trial, walk_up,
 }
+import ./rules/bond { Bond }
+import ./rules/habits { Habits }
 
 with test_tabs
-
-fn on_shore(save: Str) -> BrowserTab {
-  tab = open_game()
-  tab.store(:local, "kelpie", save)
-  go_to_shore(tab)
-  tab
-}
 
 fn can_start(tab: BrowserTab) -> List<Bool> {
   Trial.all.map(trial => tab.is_enabled("Start {trial.title}"))
@@ -20,7 +15,7 @@ test "the list gives each trial's time, and says what's missing" {
   (graze, allowed) = each((20, ["9.75", "10", "3"]), (68, ["3", "3", "3"]))
 
   // Overnight, 68 fades to 52.
-  tab = on_shore(`{"habits":{"approach":59,"stand":60,"graze":` + "{graze}}}")
+  tab = on_shore(save: Bond { habits: Habits { approach: 59, stand: 60, graze } })
   tab.press("t")
   expect can_start(tab) == [false, false, false]
   expect tab.texts(css(".missing"))[1] == "Come within 4 meters of it."
@@ -34,7 +29,7 @@ test "the list gives each trial's time, and says what's missing" {
 }
 
 test "the evening waits for the list, which lets go of a held key" {
-  tab = on_shore(schooled_save)
+  tab = on_shore(save: schooled_save)
   tab.key_down("right")
   tab.press("t")
   wait(3s)
@@ -44,7 +39,7 @@ test "the evening waits for the list, which lets go of a held key" {
 }
 
 test "one thumb can open the list while the other is walking" {
-  tab = on_shore(schooled_save)
+  tab = on_shore(save: schooled_save)
   tab.finger_down(css("#stage"), 600.0, 400.0)
   tab.finger_down("Trial", 10.0, 10.0, finger: 2)
   tab.finger_up(finger: 2)
@@ -53,10 +48,9 @@ test "one thumb can open the list while the other is walking" {
 }
 
 test "the attention runs down, and a failed trial can be tried again at once" {
-  tab = on_shore(`{"trust":40,"habits":{"stand":60,"graze":0,"shy":0,"rear":28}}`)
+  tab = on_shore(save: Bond { trust: 40, habits: Habits { stand: 60, graze: 0, shy: 0, rear: 28 } })
   walk_up(tab)
-  tab.press("t")
-  tab.click("Start Stay")
+  start_trial(tab, "Stay")
   expect tab.texts(role(:timer)) == ["Attention 9.5 s"]
   wait(2s)
   tab.press("t")
@@ -70,10 +64,9 @@ test "the attention runs down, and a failed trial can be tried again at once" {
 
 test "a pass earns trust at once, and its time outlasts a reload" {
   set_time_limit(2m)
-  tab = on_shore(schooled_save)
+  tab = on_shore(save: schooled_save)
   walk_up(tab)
-  tab.press("t")
-  tab.click("Start Lead")
+  start_trial(tab, "Lead")
   tab.press("1")
   tab.key_down("left")
   expect becomes_true(20s, () => scene(tab) == "The kelpie has become an otter.")
