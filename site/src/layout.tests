@@ -1,8 +1,8 @@
 // These set the real panels beside what's really drawn, in windows on each side of every size at
 // which the styles change.
-import test_tabs { BrowserTab, TestColor, css, wait }
+import test_tabs { BrowserTab, css, wait }
 import ./helpers { advice, dock_top, on_shore, start_trial, walk_up }
-import ./onlooker { find_feet }
+import ./pixels { dark, find_feet, green, pixel_at, red }
 import ./rules/bond { Bond }
 import ./rules/habits { Habits, Strength }
 
@@ -13,26 +13,18 @@ const windows = [
   (401, 501), (540, 540), (641, 320), (641, 501), (641, 581), (1024, 720),
 ]
 
-// A tag is dark, or lit green or red.
-const tag_colors = [
-  TestColor { r: 13, g: 20, b: 40, a: 255 },
-  TestColor { r: 127, g: 224, b: 192, a: 255 },
-  TestColor { r: 255, g: 149, b: 130, a: 255 },
-]
-
 // An arrow's outline is as dark as a tag, but its tip is too narrow to count.
-fn has_tag_in_row(tab: BrowserTab, width: Int, y: F64) -> Bool {
-  List
-      .filled_by(width / 10, step => tab.color_at(css("#stage"), F64(10 * step), y))
-      .count(color => tag_colors.has(color))
-    >= 3
+fn has_tag_in_row(tab: BrowserTab, width: Int, y: Int) -> Bool {
+  row = List.filled_by(width / 10, step => pixel_at(tab, 10 * step, y))
+  row.count(color => [dark, green, red].has(color)) >= 3
 }
 
 // The two of them stand on the same row, since neither has gone inland or toward the loch.
 fn expect_room(tab: BrowserTab, width: Int) {
   feet = find_feet(tab)
   expect dock_top(tab) - feet.y >= 30.0
-  expect has_tag_in_row(tab, width, feet.y + 24.0) and not has_tag_in_row(tab, width, feet.y - 2.0)
+  row = feet.y.to_int_clamped()
+  expect has_tag_in_row(tab, width, row + 24) and not has_tag_in_row(tab, width, row - 2)
 }
 
 type Moment = training | trial | failure
@@ -73,6 +65,18 @@ test "in any window, the controls leave 30 pixels below their feet, and the tag 
     tab.resize(width, height)
     wait(250ms)
     expect_room(tab, width)
+  }
+}
+
+test "in a trial, in a window of any shape, there's beach to press between their feet and the dock" {
+  set_time_limit(5m)
+  tab = held_at(:trial, false, 80)
+  for width in [320, 390, 641, 1280] {
+    for height in [320, 400, 501, 568, 720] {
+      tab.resize(width, height)
+      wait(250ms)
+      expect dock_top(tab) - find_feet(tab).y > 30.0
+    }
   }
 }
 

@@ -1,6 +1,6 @@
 import test_tabs { BrowserTab, css, role, wait }
 import ./helpers { go_to_shore, on_shore, open_game, scene }
-import ./onlooker { is_coat }
+import ./pixels { is_coat }
 
 with test_tabs
 

@@ -3,6 +3,7 @@
 // the poses. Only the camera is shared, and each pixel that it picks has to be in plain sight.
 import test_tabs { BoundingBox, BrowserTab, TestColor, css, wait }
 import ./art/camera { Camera, Overlay }
+import ./pixels { is_coat, is_ribbon, is_weed }
 import ./rules/evening { Evening }
 import ./rules/signs { Sign }
 import ./rules/vector { Vector, xy }
@@ -32,19 +33,6 @@ fn Onlooker.color_at(self, spot: Vector) -> TestColor {
   expect 0.0 < pixel.x < @view.window.x and 0.0 < pixel.y < @view.window.y
   expect @covers.filter(cover => cover.overlaps(around)) == []
   @tab.color_at(css("#stage"), pixel.x, pixel.y)
-}
-
-pub fn is_coat(color: TestColor) -> Bool { color.r > 120 and color.g > 150 and color.b > 170 }
-
-pub fn is_weed(color: TestColor) -> Bool { color.g > color.r + 50 and color.g > color.b }
-
-// It's a purer red than the player's plaid.
-pub fn is_ribbon(color: TestColor) -> Bool { color.r > 185 and color.g < 55 and color.b < 60 }
-
-pub fn is_bonnet(color: TestColor) -> Bool { color == TestColor { r: 39, g: 57, b: 107, a: 255 } }
-
-fn is_plaid(color: TestColor) -> Bool {
-  color.r > color.g + 35 and color.r > color.b + 35 and color.g < 130 and not is_ribbon(color)
 }
 
 // The lantern warms the front hooves a little.
@@ -126,42 +114,4 @@ pub fn Onlooker.signs(self) -> List<Sign> {
 
 fn seen(frames: Int) -> Seen {
   if frames == 0 { :absent } else if frames == frames_a_second { :steady } else { :fleeting }
-}
-
-fn pixel_at(tab: BrowserTab, x: Int, y: Int) -> TestColor {
-  tab.color_at(css("#stage"), F64(x), F64(y))
-}
-
-fn span(from: Int, to: Int) -> List<Int> {
-  List.filled_by(to - from, step => from + step).filter(pixel => pixel >= 0)
-}
-
-// Some pixel of the player's plaid, searching up from the controls.
-fn find_plaid(tab: BrowserTab) -> (Int, Int) {
-  width = tab.bounding_box(css("#stage")).width.to_int_clamped()
-  for y in reverse 0..tab.bounding_box(css(".dock")).y.to_int_clamped() by 14 {
-    for x in 0..width by max(7, width / 50) {
-      // The blurred edges of a red tag have the same color, but they're only a pixel wide.
-      if [(0, 0), (1, 0), (2, 0), (1, 3)].all(
-        ((dx, dy)) => is_plaid(pixel_at(tab, x + dx, y + dy))
-      ) {
-        return (x, y)
-      }
-    }
-  }
-
-  panic("The player isn't in sight.")
-}
-
-// The pixel that the player stands on, to within two or three. Their plaid's hem is 47 centimeters
-// up, and their bonnet starts 115 above that.
-pub fn find_feet(tab: BrowserTab) -> Vector {
-  (column, row) = find_plaid(tab)
-  across = span(column - 36, column + 36).filter(x => is_plaid(pixel_at(tab, x, row)))
-  middle = across.sum() / across.size
-  hem = span(row - 20, row + 40).last_where(y => is_plaid(pixel_at(tab, middle, y)))
-    else panic("The plaid has no hem.")
-  bonnet = span(0, hem).last_where(y => is_bonnet(pixel_at(tab, middle, y)))
-    else panic("There's no bonnet.")
-  xy(F64(middle), F64(hem) + F64(hem - bonnet) * 47.0 / 115.0)
 }

@@ -4,7 +4,7 @@ import ./helpers {
   advice, await_offer, brush_save, dock_top, go_to_shore, hold_key, on_shore, open_game, pass_groom,
   progress, scene, signs_shown, start_trial, store_save, walk_while,
 }
-import ./onlooker { is_ribbon }
+import ./pixels { is_ribbon }
 import ./rules/bond { Bond }
 import ./rules/habits { Habits }
 

@@ -4,7 +4,7 @@ import ./helpers {
   advice, await_landing, hold_key, meters_apart, on_shore, open_game, saved_habits, scene, walk_up,
   walk_while,
 }
-import ./onlooker { find_feet }
+import ./pixels { find_feet }
 import ./rules/bond { Bond }
 import ./rules/habits { Habits }
 
