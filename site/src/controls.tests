@@ -1,13 +1,9 @@
-import test_tabs { BrowserTab, css, wait }
-import ./helpers { meters_apart, on_shore, open_game }
+import test_tabs { css, wait }
+import ./helpers { is_pressed, meters_apart, on_shore, open_game }
 import ./rules/bond { Bond }
 import ./rules/habits { Habits }
 
 with test_tabs
-
-fn is_pressed(tab: BrowserTab, button: Str) -> Bool {
-  tab.attribute(button, "aria-pressed") == "true"
-}
 
 test "the keys walk at the chosen pace" {
   (pace_key, key, distance) = each(("1", "right", 6), ("3", "d", 4), ("2", "left", 8))
@@ -16,6 +12,18 @@ test "the keys walk at the chosen pace" {
   tab.key_down(key)
   wait(1s)
   expect meters_apart(tab) == distance
+}
+
+test "opposite keys cancel out, until one is let go" {
+  tab = on_shore(save: Bond { trust: 60 })
+  tab.press("3")
+  tab.key_down("left")
+  tab.key_down("right")
+  wait(1s)
+  expect meters_apart(tab) == 7
+  tab.key_up("left")
+  wait(1s)
+  expect meters_apart(tab) == 4
 }
 
 test "a held finger walks, until the touch is interrupted" {
@@ -54,7 +62,8 @@ test "the mouse walks only while its button is down" {
   expect meters_apart(tab) == 6
 }
 
-test "leaving the window lets go of a held key" {
+// Leaving the window does the same, but a test can't take the focus from a window.
+test "hiding the tab lets go of a held key" {
   tab = on_shore()
   tab.press("3")
   tab.key_down("right")

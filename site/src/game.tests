@@ -1,7 +1,7 @@
-import json
 import test_tabs { BrowserTab, becomes_true, role, wait }
 import ./helpers {
-  advice, await_offer, go_to_shore, on_shore, open_game, press_on_it, progress, teach_an_approach,
+  advice, await_offer, go_to_shore, on_shore, open_game, press_on_it, progress, saved_bond,
+  teach_an_approach,
 }
 import ./rules/bond { Bond }
 
@@ -32,6 +32,17 @@ test "a damaged save gives a wild kelpie" {
   expect progress(tab) == ["0", "20", "20", "15"]
   tab.reload()
   expect tab.is_visible("After 1 evening, it knows your step.")
+}
+
+test "a save with an unknown sign gives a new game, and its text is put by" {
+  unreadable = `{"evenings":9,"trust":90,"known_signs":["tail_bogus"]}`
+  tab = open_game()
+  tab.store(:local, "kelpie", unreadable)
+  tab.reload()
+  expect tab.is_visible("It will offer you a ride. Look it over first.")
+  tab.click("Go down to the shore")
+  expect saved_bond(tab) == Bond { evenings: 1, trust: 0 }
+  expect tab.stored(:local, "kelpie.unread") == unreadable
 }
 
 test "two open tabs take turns with one kelpie" {
@@ -105,8 +116,7 @@ test "whatever a tab does, it never replaces a save that it hasn't seen" {
   tab = open_game(save: Bond { evenings: 0, trust: 5 })
   carry_out(tab, each(Deed.all), () => tab.store(:local, "kelpie", newer, is_heard: false))
   wait(250ms)
-  kept = json.try_decode<Bond>(tab.stored(:local, "kelpie") else "")
-  expect kept == Bond { evenings: 9, trust: 90 }
+  expect saved_bond(tab) == Bond { evenings: 9, trust: 90 }
   expect tab.is_visible("After 9 evenings, it knows your step.")
 }
 

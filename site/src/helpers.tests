@@ -61,13 +61,19 @@ pub fn dock_top(tab: BrowserTab) -> F64 { tab.bounding_box(css(".dock")).y }
 
 pub fn advice(tab: BrowserTab) -> Text { tab.texts(css(".advice")).join("") }
 
+pub fn is_pressed(tab: BrowserTab, button: Str) -> Bool {
+  tab.attribute(button, "aria-pressed") == "true"
+}
+
 // Trust, and then the three lessons.
 pub fn progress(tab: BrowserTab) -> List<Text> { tab.texts(css(".progress dd")) }
 
-// The panel leaves out the vices, but every lesson is saved as it's learned.
-pub fn saved_habits(tab: BrowserTab) -> Habits {
-  json.decode<Bond>(tab.stored(:local, "kelpie") else panic("Nothing is saved.")).habits
+pub fn saved_bond(tab: BrowserTab) -> Bond {
+  json.decode<Bond>(tab.stored(:local, "kelpie") else panic("Nothing is saved."))
 }
+
+// The panel leaves out the vices, but every lesson is saved as it's learned.
+pub fn saved_habits(tab: BrowserTab) -> Habits { saved_bond(tab).habits }
 
 pub fn await_offer(tab: BrowserTab) {
   expect becomes_true(60s, () => tab.is_visible("Climb on"))

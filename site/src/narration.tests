@@ -26,6 +26,11 @@ test "it only says to ease off when that would teach a lesson, or spare a fright
     .starts_with("You're frightening it.")
 }
 
+test score {
+  Lesson { behavior: :stand, gain: 8 } => "Stand +8"
+  Lesson { behavior: :stand, gain: 0 } => "It knows that by heart"
+}
+
 test "the goal is whatever is still missing" {
   schooled = Habits { approach: 80, stand: 80, accept_brush: 80 }
   expect goal(Bond {}).contains("to stand")

@@ -1,6 +1,10 @@
 import test_tabs { BrowserTab, css, role, wait }
-import ./helpers { go_to_shore, on_shore, open_game, scene }
+import ./helpers {
+  await_offer, go_to_shore, on_shore, open_game, scene, signs_shown, start_trial, walk_up,
+}
 import ./pixels { is_coat }
+import ./rules/bond { Bond }
+import ./rules/habits { Habits }
 
 with test_tabs
 
@@ -86,4 +90,36 @@ test "the evening waits for the notebook, which lets go of a held key" {
   tab.press("escape")
   wait(500ms)
   expect tab.has_text(css(".progress header"), " 70s of light") and scene(tab).contains(" 7 meters")
+}
+
+test "it opens at the signs during an offer, which can't be answered from inside it" {
+  set_time_limit(2m)
+  tab = on_shore(save: Bond { trust: 10 })
+  tab.click("Notebook")
+  expect tab.texts(css("[aria-selected=true]")) == ["How to play"]
+  tab.click("Close")
+  await_offer(tab)
+  shown = signs_shown(tab)
+  wait(500ms)
+  tab.click("Notebook")
+  expect tab.texts(css("[aria-selected=true]")) == ["Signs"]
+  tab.press("y")
+  tab.click("Close")
+  wait(250ms)
+  expect tab.is_enabled("Climb on") and signs_shown(tab) == shown
+}
+
+test "a trial's time waits for the notebook" {
+  set_time_limit(2m)
+  tab = on_shore(save: Bond { trust: 60, habits: Habits { stand: 80 } })
+  walk_up(tab)
+  start_trial(tab, "Stay")
+  expect tab.texts(role(:timer)) == ["Attention 15.0 s"]
+  wait(2s)
+  tab.click("Notebook")
+  wait(20s)
+  tab.click("Close")
+  expect tab.texts(role(:timer)) == ["Attention 13.0 s"]
+  wait(1s)
+  expect tab.texts(role(:timer)) == ["Attention 12.0 s"]
 }

@@ -1,10 +1,10 @@
 // These play on the page, and see that the kelpie learns only when the player chooses to ease off.
 import test_tabs { BrowserTab, becomes_true, css, wait }
 import ./helpers {
-  advice, await_landing, hold_key, meters_apart, on_shore, open_game, saved_habits, scene, walk_up,
-  walk_while,
+  advice, await_landing, hold_key, meters_apart, on_shore, open_game, progress, saved_habits, scene,
+  walk_up, walk_while,
 }
-import ./pixels { find_feet }
+import ./pixels { find_feet, green, pixel_at }
 import ./rules/bond { Bond }
 import ./rules/habits { Habits }
 
@@ -206,4 +206,44 @@ test "a press behind the player teaches once however long it's held, and moving 
   tab.point_at(css("#stage"), feet.x - 98.0, feet.y)
   wait(250ms)
   expect saved_habits(tab) != taught
+}
+
+// Walks up and looks at it, and looks away once the advice ends with `cue`.
+fn release_at(tab: BrowserTab, cue: Str) {
+  walk_up(tab)
+  tab.press("space")
+  expect becomes_true(20s, () => advice(tab).ends_with(cue))
+  tab.press("space")
+  wait(250ms)
+}
+
+test "a release that's badly timed teaches a vice, and earns no trust" {
+  set_time_limit(2m)
+  habits = Habits { approach: 0, stand: 0, graze: 100, shy: 0, rear: 0 }
+  tab = on_shore(save: Bond { trust: 60, habits })
+  expect saved_habits(tab).graze == 73
+  release_at(tab, "reward it for ignoring you.")
+  expect advice(tab) == "Och. You eased off while it was ignoring you."
+  expect saved_habits(tab) == Habits { ..habits, graze: 81 } and progress(tab)[0] == "60"
+}
+
+// How many pixels wide the green writing is, in the rows above the kelpie's head.
+fn green_writing_width(tab: BrowserTab) -> Int {
+  var columns = List<Int>()
+  for x in 300..800 by 2 {
+    if [199, 202, 205, 208].any(y => pixel_at(tab, x, y) == green) { columns.push(x) }
+  }
+
+  (columns.last() else return 0) - columns[0]
+}
+
+test "a lesson that it knows by heart still earns trust" {
+  set_time_limit(2m)
+  habits = Habits { approach: 0, stand: 100, graze: 0, shy: 0, rear: 0 }
+  tab = on_shore(save: Bond { trust: 60, habits })
+  release_at(tab, "while it's standing still.")
+  expect saved_habits(tab) == habits and progress(tab)[0] == "61"
+
+  // "It knows that by heart" floats there, and is about twice as wide as "Stand +0" would be.
+  expect green_writing_width(tab) > 160
 }
