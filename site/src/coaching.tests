@@ -1,30 +1,22 @@
-import math
 import ./narration
 import ./rules/bond { Bond }
+import ./rules/fixtures { at_work, offset_at, schooled, started }
 import ./rules/habits { Habits }
 import ./rules/kelpie { Kelpie }
-import ./rules/player { Intent, Player }
+import ./rules/player { Intent }
 import ./rules/vector { xy }
 
-const schooled = Habits { approach: 100, stand: 100, accept_brush: 100 }
-
-fn started(
+// The trial starts with the player's gaze on.
+fn gazing(
   trial: Trial,
   kelpie_at: Vector,
   player_at: Vector,
   habits: Habits = schooled,
 ) -> Evening {
-  var evening = Evening {
-    ..Evening.begin(Bond {}, 1),
-    bond: Bond { trust: 60, habits },
-    phase: :working,
-    kelpie: Kelpie { position: kelpie_at },
-    player: Player { position: player_at, intent: Intent { is_looking: true } },
-  }
-
-  attempts.start(edit evening, trial)
-  expect evening.phase is :on_trial(_, _)
-  evening
+  bond = Bond { trust: 60, habits }
+  var evening = at_work(:stand, bond: bond, kelpie_at: kelpie_at, player_at: player_at)
+  evening.player.intent.is_looking = true
+  started(trial, evening)
 }
 
 // Does what the words say. Beyond them, it only knows where the two of them and the mark are.
@@ -61,8 +53,8 @@ fn from_every_start(trial: Trial, check: fn(Evening)) {
   kelpie_at = xy(each(-7.0, 0.0, 7.0), each(0.6, 2.0, 2.2, 3.7))
   for meters in [1.8, 3.9] {
     for degrees in 0..360 by 15 {
-      player_at = kelpie_at + xy(meters, 0.0).turned(F64(degrees) * math.tau / 360.0)
-      if shore.on_beach(player_at) == player_at { check(started(trial, kelpie_at, player_at)) }
+      player_at = kelpie_at + offset_at(degrees, meters)
+      if shore.on_beach(player_at) == player_at { check(gazing(trial, kelpie_at, player_at)) }
     }
   }
 }
@@ -84,7 +76,7 @@ test "wherever a trial starts, doing as the advice says passes it, and it never 
 }
 
 test "someone who outpaces it is told to go back" {
-  var evening = started(:lead, xy(2.0, 2.0), xy(-0.5, 2.0))
+  var evening = gazing(:lead, xy(2.0, 2.0), xy(-0.5, 2.0))
   for _ in 0..94 { _ = evening.advance(Intent { direction: xy(-1.0, 0.0) }, 50) }
 
   // The player is past the line by now, though the kelpie isn't.
@@ -114,7 +106,7 @@ test "the advice says why a trial failed, for four seconds" {
     ),
   )
 
-  var evening = started(:groom, xy(0.0, 2.0), xy(-2.4, 2.0), habits: habits)
+  var evening = gazing(:groom, xy(0.0, 2.0), xy(-2.4, 2.0), habits: habits)
   while evening.phase is :on_trial(_, _) { _ = evening.advance(intent, 50) }
   for _ in 0..80 {
     expect narration.advice(evening).starts_with("Failed: {reason}. ")
@@ -125,7 +117,7 @@ test "the advice says why a trial failed, for four seconds" {
 }
 
 test "the dark is given as a reason, and trying again ends the news" {
-  var evening = Evening { ..started(:stay, xy(0.0, 2.0), xy(-2.0, 2.0)), elapsed_ms: 69_000 }
+  var evening = Evening { ..gazing(:stay, xy(0.0, 2.0), xy(-2.0, 2.0)), elapsed_ms: 69_000 }
   _ = evening.advance(Intent { direction: xy(1.0, 0.0), pace: :stride, is_looking: true }, 20)
   expect narration.advice(evening)
     == "Failed: it took fright. You're frightening it. Ease off before it bolts."
@@ -147,6 +139,6 @@ test "a kelpie that's too far along the beach has to be brought toward the middl
 
 test "it doesn't ask for a brush that the player hasn't got" {
   habits = Habits { ..schooled, stand: 79 }
-  expect narration.advice(started(:groom, xy(0.0, 2.0), xy(-2.4, 2.0), habits: habits))
+  expect narration.advice(gazing(:groom, xy(0.0, 2.0), xy(-2.4, 2.0), habits: habits))
     == "You'll have no brush until it has learned to stand."
 }

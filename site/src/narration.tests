@@ -1,19 +1,17 @@
-import math
 import ./rules/evening { Phase }
+import ./rules/fixtures { after_a_hold, at_work, offset_at }
 import ./rules/habits { Behavior, Habits }
-import ./rules/kelpie { Kelpie }
 import ./rules/offer
-import ./rules/player { Intent, Player }
+import ./rules/player { Intent }
 import ./rules/pressure { Pace, Tension }
+import ./rules/retreats { Retreat, play_retreat }
 import ./rules/rides
 import ./rules/shore
 import ./rules/trials { BestTimes }
 import ./rules/vector { Vector, xy }
 
 fn advice_at(behavior: Behavior, tension: Tension) -> Text {
-  var evening = Evening { ..Evening.begin(Bond {}, 1), phase: :working, tension }
-  evening.kelpie.behavior = behavior
-  advice(evening)
+  advice(Evening { ..at_work(behavior, bond: Bond {}), tension })
 }
 
 test "it only says to ease off when that would teach a lesson, or spare a fright" (
@@ -47,20 +45,6 @@ test "the goal is whatever is still missing" {
   expect goal(Bond { best_times, has_crossed: true }).ends_with("It still likes a joke.")
 }
 
-// The kelpie stands where it is, and the player has kept still for long enough to make a hold.
-fn after_a_hold(player_at: Vector, kelpie_at: Vector, intent: Intent) -> Evening {
-  var evening = Evening {
-    ..Evening.begin(Bond { trust: 60, habits: Habits { stand: 85 } }, 1),
-    phase: :working,
-    player: Player { position: player_at },
-    kelpie: Kelpie { position: kelpie_at, bout_left_ms: 60_000 },
-  }
-
-  evening.kelpie.face(player_at)
-  for _ in 0..30 { _ = evening.advance(intent, 50) }
-  evening
-}
-
 test "it doesn't say to keep the pressure on until the player stops backing away" {
   coax = Intent { pace: :creep, is_looking: true, holds_brush: true }
   var evening = after_a_hold(xy(0.0, 2.0), xy(2.0, 2.0), coax)
@@ -74,48 +58,13 @@ test "it doesn't say to keep the pressure on until the player stops backing away
   expect advice(evening) == "It feels you. Keep the pressure on for a moment."
 }
 
-type Degrees = Int where 0 <= it < 360
-type Veer = Int where -89 <= it <= 89
-type MomentMs = Int where 1 <= it <= 50
-
-// For two seconds the player keeps to a line that's `veer` degrees off straight away from it.
-data Leg { veer: Veer, pace: Pace, is_looking: Bool, holds_brush: Bool, moment_ms: MomentMs }
-type Legs = List<Leg> where 1 <= it.size <= 4
-
-fn radians(degrees: Int) -> F64 { F64(degrees) * math.tau / 360.0 }
-
-// This goes by the ground between them, and not by what the kelpie makes of a step.
-fn expect_one_lesson(take evening: Evening, legs: Legs) {
-  for leg in legs {
-    direction = (evening.player.position - evening.kelpie.position).turned(radians(leg.veer))
-    intent = Intent {
-      direction,
-      pace: leg.pace,
-      is_looking: leg.is_looking,
-      holds_brush: leg.holds_brush,
-    }
-
-    for moment in 0..2000 / leg.moment_ms {
-      (kelpie, meters) = (copy evening.kelpie, evening.kelpie.distance_to(evening.player))
-      _ = evening.advance(intent, leg.moment_ms)
-      if kelpie.distance_to(evening.player) < meters + 1e-10 { return }
-      expect evening.lessons.size == 1 and evening.tension.held_ms == 0
-      if moment % 20 == 0 { expect not advice(evening).contains("Keep the pressure on") }
-    }
-  }
-}
-
-test "from a lesson on, no hold builds or is asked for while each step goes farther from it" (
-  bearing: Degrees,
-  legs: Legs,
+test "from a lesson on, no hold is asked for while each step goes farther from it" (
+  retreat: Retreat,
 ) {
-  kelpie_at = xy(each(-9.0, 0.0, 9.0), each(0.6, 2.0, 3.7))
-  player_at = shore.on_beach(kelpie_at + xy(2.6, 0.0).turned(radians(bearing)))
-  if (player_at - kelpie_at).length() < 1.8 { return }
-  var evening = after_a_hold(player_at, kelpie_at, Intent { is_looking: true })
-  evening.kelpie.bout_left_ms = 1000
-  expect evening.advance(Intent {}, 20) is not none
-  expect_one_lesson(evening, legs)
+  play_retreat(retreat, (evening, moment) => {
+    // Working out the advice is slow, so it's read in one moment of twenty.
+    if moment % 20 == 0 { expect not advice(evening).contains("Keep the pressure on") }
+  })
 }
 
 test "at the end of the beach with the gaze off, it says to go round, and pushing teaches nothing" {
@@ -146,7 +95,7 @@ fn in_every_spot(intent: Intent, check: fn(Evening)) {
   for x in [-11.0, -10.98, -10.9, 0.0, 10.9, 10.98, 11.0] {
     for y in [0.3, 0.32, 0.4, 2.0, 3.9, 3.98, 4.0] {
       for degrees in 0..360 by 10 {
-        kelpie_at = xy(x, y) + xy(2.0, 0.0).turned(radians(degrees))
+        kelpie_at = xy(x, y) + offset_at(degrees, 2.0)
         if shore.in_range(kelpie_at) != kelpie_at { continue }
         evening = after_a_hold(xy(x, y), kelpie_at, intent)
         expect evening.tension.is_ready() and evening.kelpie.behavior == :stand

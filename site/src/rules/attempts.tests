@@ -1,8 +1,8 @@
 import math
 import ./bond { Bond }
+import ./fixtures { at_work, run, started }
 import ./habits { Habits }
-import ./kelpie { Kelpie }
-import ./player { Intent, Player }
+import ./player { Intent }
 import ./trials { BestTimes }
 import ./vector { xy }
 
@@ -11,25 +11,12 @@ const creep_left = Intent { direction: leftward, pace: :creep }
 const brush = Intent { holds_brush: true }
 
 // The player is `gap` meters to the left of the kelpie, which is grazing with its back to them.
-fn at_work(bond: Bond, kelpie_at: Vector, gap: F64) -> Evening {
-  Evening {
-    ..Evening.begin(Bond {}, 1),
-    bond,
-    mood: :curious,
-    phase: :working,
-    kelpie: Kelpie { position: kelpie_at, facing: 1.0, behavior: :graze, bout_left_ms: 3000 },
-    player: Player { position: kelpie_at - xy(gap, 0.0) },
-  }
-}
-
-fn started(trial: Trial, take evening: Evening) -> Evening {
-  start(edit evening, trial)
-  expect evening.phase is :on_trial(_, 0)
+fn behind_it(bond: Bond, kelpie_at: Vector, gap: F64) -> Evening {
+  player_at = kelpie_at - xy(gap, 0.0)
+  var evening =
+    at_work(:graze, bond: bond, mood: :curious, kelpie_at: kelpie_at, player_at: player_at)
+  evening.kelpie.facing = 1.0
   evening
-}
-
-fn run(edit evening: Evening, intent: Intent, ms: Int) {
-  for _ in 0..ms / 20 { _ = evening.advance(intent, 20) }
 }
 
 // Plays until the trial is over, and returns how long that took.
@@ -41,14 +28,14 @@ fn play_out(edit evening: Evening, choose: fn(Evening) -> Intent) -> Int {
 
 test "a trial starts only if it's open, and the kelpie is calm, near and not far from the middle" {
   bond = Bond { habits: Habits { approach: 59, stand: 60 } }
-  ready = at_work(bond, xy(-7.0, 2.0), 4.0)
+  ready = behind_it(bond, xy(-7.0, 2.0), 4.0)
   expect Trial.all.map(trial => obstacles(ready, trial)) == [[:not_open], [], [:not_open]]
   expect started(:stay, ready).kelpie.facing == -1.0
   expect started(:stay, ready).kelpie.behavior == :stand
 
   (before, obstacle) = each(
-    (at_work(bond, xy(-7.5, 2.0), 3.0), Obstacle.off_middle),
-    (at_work(bond, xy(0.0, 2.0), 4.5), Obstacle.too_far),
+    (behind_it(bond, xy(-7.5, 2.0), 3.0), Obstacle.off_middle),
+    (behind_it(bond, xy(0.0, 2.0), 4.5), Obstacle.too_far),
     (Evening { ..ready, tension: Tension { pressure: 59 } }, Obstacle.afraid),
     (Evening { ..ready, phase: :arriving }, Obstacle.not_at_work),
     (started(:stay, ready), Obstacle.not_at_work),
@@ -60,7 +47,7 @@ test "a trial starts only if it's open, and the kelpie is calm, near and not far
 }
 
 fn before_lead(graze: habits.Strength = 20) -> Evening {
-  at_work(Bond { trust: 40, habits: Habits { approach: 80, graze } }, xy(2.0, 2.0), 2.5)
+  behind_it(Bond { trust: 40, habits: Habits { approach: 80, graze } }, xy(2.0, 2.0), 2.5)
 }
 
 test "creeping passes Lead in 12.5 seconds, and the light and the player wait for the otter" {
@@ -104,7 +91,7 @@ test "it isn't led by someone who looks at it, and loses someone who never slows
 }
 
 fn before_stay() -> Evening {
-  at_work(Bond { trust: 30, habits: Habits { stand: 80 } }, xy(0.0, 1.0), 3.0)
+  behind_it(Bond { trust: 30, habits: Habits { stand: 80 } }, xy(0.0, 1.0), 3.0)
 }
 
 // Walks round on the landward side, 2.5 meters from the kelpie, until the step changes.
@@ -144,7 +131,7 @@ test "a look from close behind fails Stay at once, and costs no trust" {
 }
 
 fn before_groom() -> Evening {
-  at_work(Bond { trust: 60, habits: Habits { stand: 85, accept_brush: 85 } }, xy(0.0, 2.0), 2.4)
+  behind_it(Bond { trust: 60, habits: Habits { stand: 85, accept_brush: 85 } }, xy(0.0, 2.0), 2.4)
 }
 
 // The player starts on the kelpie's left, and the kelpie in the beach's middle.

@@ -1,5 +1,6 @@
 import random
 import ./bond { Bond }
+import ./fixtures { run }
 import ./habits { Habits }
 import ./player { Intent }
 import ./pressure { Pace }
@@ -15,7 +16,7 @@ fn offered(is_honest: Bool, bond: Bond) -> Evening {
 }
 
 fn wait(edit evening: Evening, seconds: Int) {
-  for _ in 0..seconds * 20 { _ = evening.advance(Intent {}, 50) }
+  run(edit evening, Intent {}, 1000 * seconds, moment_ms: 50)
 }
 
 test "it offers a ride early on the first evening, and waits for an answer" (seed: u8) {

@@ -1,4 +1,4 @@
-import math
+import ./fixtures { offset_at }
 import ./player { Intent }
 
 // It faces left.
@@ -35,7 +35,7 @@ test "it follows at a meter a second, from 4 meters down to 2, and only while th
 
 test "from any side, it follows no nearer than 2 meters and never off its range" (degrees: u16) {
   var led = Kelpie { position: xy(0.0, each(0.6, 2.0, 3.7)) }
-  place = shore.on_beach(led.position + xy(3.9, 0.0).turned(F64(degrees) * math.tau / 360.0))
+  place = shore.on_beach(led.position + offset_at(degrees, 3.9))
   least = min(2.0, (place - led.position).length()) - 1e-9
   for _ in 0..100 {
     Step.lead(-8.0, -1.0).guide(edit led, Player { position: place }, 0.05)
