@@ -1,10 +1,12 @@
 // These set the real panels beside what's really drawn, in windows on each side of every size at
 // which the styles change.
 import test_tabs { BrowserTab, css, wait }
-import ./helpers { advice, dock_top, on_shore, start_trial, walk_up }
+import ./art/panels { form_in, progress_corner, tools_corner }
+import ./helpers { advice, brush_save, dock_top, on_shore, open_game, start_trial, walk_up }
 import ./pixels { dark, find_feet, green, pixel_at, red }
 import ./rules/bond { Bond }
 import ./rules/habits { Habits, Strength }
+import ./rules/vector { xy }
 
 with test_tabs
 
@@ -92,5 +94,22 @@ test "no button is smaller in any window than in the smallest, where it keeps it
     buttons = tab.bounding_boxes(css(".dock button"))
     expect buttons.size == widths.size
     for at, button in buttons { expect button.width >= widths[at] and button.height >= 30.0 }
+  }
+}
+
+test "the panels are no larger than the tests of geometry take them to be" {
+  set_time_limit(2m)
+  (has_touch_screen, is_unsaved) = each((false, false), (true, true))
+  tab = open_game(save: brush_save, has_touch_screen: has_touch_screen)
+  tab.set_storage_full(is_unsaved)
+  tab.click("Go down to the shore")
+  for (width, height) in windows[..] + [(640, 440), (640, 580)] {
+    tab.resize(width, height)
+    window = xy(F64(width), F64(height))
+    (panel, tools) = (tab.bounding_box(css(".progress")), tab.bounding_box(css(".tools")))
+    corner = progress_corner(form_in(window), is_unsaved)
+    expect panel.x + panel.width <= corner.x and panel.y + panel.height <= corner.y
+    buttons = tools_corner(window, has_touch_screen)
+    expect tools.x >= buttons.x and tools.y + tools.height <= buttons.y
   }
 }

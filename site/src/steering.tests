@@ -1,22 +1,13 @@
 // These play with a pointer and the real camera, which slides the beach under it.
-import ./art/camera { Panels }
+import ./art/panels { usual_controls_in }
 import ./art/scene { Scene }
 import ./rules/bond { Bond }
 import ./rules/evening { Evening }
+import ./rules/fixtures { play_on }
 import ./rules/habits { Habits }
 import ./rules/pressure { Pace }
-import ./rules/rides
 
 data Game { evening: Evening, scene: Scene, manner: Intent, pointer: Pointer? = none }
-
-fn phone_panels(window: Vector) -> Panels {
-  is_short = window.y <= 500.0
-  Panels {
-    progress_corner: xy(255.0, if is_short { 52.0 } else { 121.0 }),
-    tools_corner: xy(window.x - 52.0, 103.0),
-    dock_top: window.y - (if is_short { 126.0 } else { 189.0 }),
-  }
-}
 
 // The kelpie is ashore, three meters to the player's right, and the camera is at rest.
 fn Game.new(seed: Int, window: Vector, manner: Intent, habits: Habits = Habits {}) -> Game {
@@ -24,7 +15,7 @@ fn Game.new(seed: Int, window: Vector, manner: Intent, habits: Habits = Habits {
   evening.kelpie.position = xy(-0.5, 2.0)
   evening.resume_work()
   var scene = Scene(evening, window)
-  scene.keep_clear(evening, phone_panels(window))
+  scene.keep_clear(evening, usual_controls_in(window))
   Game { scene, evening, manner }
 }
 
@@ -38,16 +29,14 @@ fn Game.move_to(edit self, pixel: Vector) {
 
 // Refuses any offer.
 fn Game.play(edit self, ms: Int) {
-  rides.answer(edit @evening, false)
-  rides.carry_on(edit @evening)
   var intent = copy @manner
   if edit @pointer is some(pointer) {
     intent = pointer.steer(intent, @scene.camera, @evening.player)
   }
 
-  _ = @evening.advance(intent, ms)
+  _ = play_on(edit @evening, intent, ms: ms)
   window = copy @scene.camera.window
-  @scene.follow(@evening, window, none, phone_panels(window), F64(ms) / 1000.0)
+  @scene.follow(@evening, window, none, usual_controls_in(window), F64(ms) / 1000.0)
 }
 
 const windows = [xy(320.0, 320.0), xy(375.0, 553.0), xy(800.0, 450.0), xy(1280.0, 720.0)]
@@ -108,7 +97,7 @@ test "a press anywhere in the 30 pixels above the controls walks the player to t
   game.evening.player.position.y = each(0.3, 2.0, 3.5)
   for _ in 0..40 { game.play(50) }
   feet = game.pixel_of(game.evening.player.position)
-  game.press(xy(feet.x, phone_panels(window).dock_top - above))
+  game.press(xy(feet.x, usual_controls_in(window).dock_top - above))
   for _ in 0..200 { game.play(50) }
   expect game.evening.player.position.y > 3.95
 }

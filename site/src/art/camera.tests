@@ -1,7 +1,9 @@
 import ../rules/bond { Bond }
+import ../rules/fixtures { at_work, run }
 import ../rules/player { Intent }
 import ../rules/rides
 import ../rules/signs { Part, Sign }
+import ./panels { largest_progress_corner, progress_corner, question_heights, tools_corner }
 import ./pose { Pose }
 import ./skeleton { Leg, Skeleton }
 
@@ -13,8 +15,7 @@ test "a place on the beach is found again from the pixel that shows it" {
 
 test "the player and the kelpie are both in view, however far apart" {
   window = each(xy(1280.0, 720.0), xy(390.0, 800.0))
-  var evening = Evening { ..Evening.begin(Bond {}, 1), phase: :working }
-  evening.kelpie.position = each(xy(10.0, 0.6), xy(-1.5, 3.7))
+  evening = at_work(:stand, kelpie_at: each(xy(10.0, 0.6), xy(-1.5, 3.7)))
   camera = Camera.framing(evening, window)
   for place in [evening.kelpie.position, evening.player.position] {
     pixel = camera.pixel_of(on_stage(place))
@@ -23,11 +24,9 @@ test "the player and the kelpie are both in view, however far apart" {
 }
 
 fn offered_at(player_at: Vector, kelpie_from: Vector) -> Evening {
-  var evening = Evening { ..Evening.begin(Bond {}, 1), phase: :working }
-  evening.player.position = player_at
-  evening.kelpie.position = kelpie_from
+  var evening = at_work(:stand, kelpie_at: kelpie_from, player_at: player_at)
   rides.plan_offer(edit evening)
-  for _ in 0..400 { _ = evening.advance(Intent {}, 50) }
+  run(edit evening, Intent {}, 20_000, moment_ms: 50)
   expect evening.phase is :offering(_)
   evening
 }
@@ -62,6 +61,17 @@ fn corners_of_every_offer() -> List<Vector> {
   [low, xy(low.x, high.y), xy(high.x, low.y), high]
 }
 
+fn expect_signs_clear(evening: Evening, points: [Vector], window: Vector, tools: Vector, top: F64) {
+  camera = Camera.framing(evening, window, overlay: Overlay { panel_top: top, tools_corner: tools })
+  for pixel in points.map(point => camera.pixel_of(point)) {
+    expect 0.0 < pixel.x < window.x and 0.0 < pixel.y < top
+    expect pixel.x < tools.x or pixel.y > tools.y
+  }
+
+  // An ear, which is 27 centimeters long, is never shrunk to a speck to make it fit.
+  expect 27.0 * camera.zoom > 9.0
+}
+
 test "wherever an offer is made, its signs are in the window and nothing is in front of them" {
   corners = corners_of_every_offer()
   player_at = xy(each(-11.0, -7.5, 0.0, 7.5, 11.0), each(0.3, 4.0))
@@ -74,23 +84,12 @@ test "wherever an offer is made, its signs are in the window and nothing is in f
 
   for width in 320..=2560 by 40 {
     for height in 320..=1440 by 40 {
-      for panel_height in [120.0, 200.0] {
+      for has_touch_screen in [false, true] {
         window = xy(F64(width), F64(height))
-        tools_corner = if width <= 640 {
-          xy(window.x - 46.0, 78.0)
-        } else {
-          xy(window.x - 162.0, 44.0)
+        tools = tools_corner(window, has_touch_screen)
+        for question_height in question_heights {
+          expect_signs_clear(evening, points, window, tools, window.y - question_height)
         }
-
-        overlay = Overlay { panel_top: window.y - panel_height, tools_corner }
-        camera = Camera.framing(evening, window, overlay: overlay)
-        for pixel in points.map(point => camera.pixel_of(point)) {
-          expect 0.0 < pixel.x < window.x and 0.0 < pixel.y < overlay.panel_top
-          expect pixel.x < tools_corner.x or pixel.y > tools_corner.y
-        }
-
-        // An ear, which is 27 centimeters long, is never shrunk to a speck to make it fit.
-        expect 27.0 * camera.zoom > 9.0
       }
     }
   }
@@ -98,16 +97,17 @@ test "wherever an offer is made, its signs are in the window and nothing is in f
 
 test "a panel that fills the window doesn't turn the picture over" {
   evening = offered_at(xy(0.0, 2.0), xy(5.0, 2.0))
-  overlay = Overlay { panel_top: each(0.0, 12.0), tools_corner: xy(54.0, 78.0) }
-  expect Camera.framing(evening, xy(100.0, 100.0), overlay: overlay).zoom > 0.0
+  window = xy(100.0, 100.0)
+  overlay = Overlay { panel_top: each(0.0, 12.0), tools_corner: tools_corner(window, false) }
+  expect Camera.framing(evening, window, overlay: overlay).zoom > 0.0
 }
 
 test "it draws back from the progress panel no further than it must, and their feet stay put" {
-  var evening = Evening { ..Evening.begin(Bond {}, 1), phase: :working }
-  evening.kelpie.position = xy(0.5, 2.0)
+  evening = at_work(:stand)
   (window, corner, percent) = each(
-    (xy(1280.0, 720.0), xy(332.0, 177.0), "100"),
-    // There are 110 pixels from the panel to their feet, and the kelpie would take 122.
+    (xy(1280.0, 720.0), progress_corner(:full, false), "100"),
+    // This panel is made up. There are 110 pixels from it to their feet, and the kelpie would
+    // take 122.
     (xy(560.0, 320.0), xy(280.0, 50.0), "90"),
   )
 
@@ -123,8 +123,8 @@ test "panels that leave no room between them don't turn the picture over" {
   evening = Evening { ..Evening.begin(Bond {}, 1), phase: :working }
   window = xy(each(1.0, 100.0, 320.0), each(1.0, 100.0))
   panels = Panels {
-    progress_corner: xy(255.0, 146.0),
-    tools_corner: xy(window.x - 52.0, 102.0),
+    progress_corner: largest_progress_corner(window),
+    tools_corner: tools_corner(window, true),
     dock_top: each(-20.0, 12.0),
   }
 
