@@ -2,7 +2,8 @@
 // hand, in centimeters from the ground under a kelpie that faces right, so they share nothing with
 // the poses. Only the camera is shared, and each pixel that it picks has to be in plain sight.
 import test_tabs { BoundingBox, BrowserTab, TestColor, css, wait }
-import ./art/camera { Camera, Overlay }
+import ./art/camera { Camera }
+import ./art/panels { Panels }
 import ./pixels { is_coat, is_ribbon, is_weed }
 import ./rules/evening { Evening }
 import ./rules/signs { Sign }
@@ -16,12 +17,13 @@ pub type Onlooker { tab: BrowserTab, evening: Evening, view: Camera, covers: Lis
 pub fn Onlooker.new(tab: BrowserTab, evening: Evening) -> Onlooker {
   stage = tab.bounding_box(css("#stage"))
   tools = tab.bounding_box(css(".tools"))
-  overlay = Overlay {
-    panel_top: tab.bounding_box(css(".dock")).y,
+  panels = Panels {
+    dock: :question,
+    dock_top: tab.bounding_box(css(".dock")).y,
     tools_corner: xy(tools.x, tools.y + tools.height),
   }
 
-  view = Camera.framing(evening, xy(stage.width, stage.height), overlay: overlay)
+  view = Camera.framing(evening, xy(stage.width, stage.height), panels: panels)
   Onlooker { tab, evening, view, covers: tab.bounding_boxes(css("main :not(#stage)")) }
 }
 

@@ -1,7 +1,7 @@
 // The canvas, which fills the window.
 import browser
 import page
-import ./art/camera { Overlay, Panels }
+import ./art/panels { Panels }
 import ./art/scene { Scene }
 import ./controls
 import ./game
@@ -19,24 +19,16 @@ fn window_size() -> Vector {
   xy(F64(max(width, 1)), F64(max(height, 1)))
 }
 
-fn tools_corner() -> Vector? {
+// The picture makes no way for the title or a card, so with those this is none.
+fn measure_panels() -> Panels? {
+  progress = page.rect(".progress")
+  dock = try page.rect(if progress is none { ".question" } else { ".dock" })
   tools = try page.rect(".tools")
-  xy(tools.x, tools.y + tools.height)
-}
-
-// These are measured, since a panel's height depends on the font, on how its words wrap, and on
-// whether there's a touch screen.
-fn overlay() -> Overlay? {
-  panel = try page.rect(".question")
-  Overlay { panel_top: panel.y, tools_corner: try tools_corner() }
-}
-
-fn panels() -> Panels? {
-  (progress, dock) = (try page.rect(".progress"), try page.rect(".dock"))
   Panels {
-    progress_corner: xy(progress.x + progress.width, progress.y + progress.height),
-    tools_corner: try tools_corner(),
+    dock: if progress is none { :question } else { :controls },
     dock_top: dock.y,
+    tools_corner: xy(tools.x, tools.y + tools.height),
+    progress_corner: progress.map(box => xy(box.x + box.width, box.y + box.height)) else Vector {},
   }
 }
 
@@ -60,7 +52,7 @@ fn pass_moment(ms: Int) {
     play.advance(controls.next_intent(@picture.camera), ms)
   }
 
-  @picture.follow(game.tonight, window_size(), overlay(), panels(), F64(ms) / 1000.0)
+  @picture.follow(game.tonight, window_size(), measure_panels(), F64(ms) / 1000.0)
 }
 
 fn animate(canvas: HTMLCanvasElement) {
@@ -76,10 +68,11 @@ fn animate(canvas: HTMLCanvasElement) {
 
     // Longer advice makes the controls taller, and the picture has to make way in the same frame.
     await next_draw()
-    @picture.keep_clear(game.tonight, panels())
+    panels = measure_panels()
+    @picture.keep_clear(game.tonight, panels)
     density = fit(canvas, window_size())
     pen.set_transform(density, 0, 0, density, 0, 0)
-    @picture.draw(pen, game.tonight, panels())
+    @picture.draw(pen, game.tonight, panels)
   }
 }
 

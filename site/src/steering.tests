@@ -36,7 +36,7 @@ fn Game.play(edit self, ms: Int) {
 
   _ = play_on(edit @evening, intent, ms: ms)
   window = copy @scene.camera.window
-  @scene.follow(@evening, window, none, usual_controls_in(window), F64(ms) / 1000.0)
+  @scene.follow(@evening, window, usual_controls_in(window), F64(ms) / 1000.0)
 }
 
 const windows = [xy(320.0, 320.0), xy(375.0, 553.0), xy(800.0, 450.0), xy(1280.0, 720.0)]

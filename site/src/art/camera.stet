@@ -4,6 +4,7 @@ import browser
 import ../rules/evening { Evening }
 import ../rules/vector { Vector, xy }
 import ./paint { Pen }
+import ./panels { Panels }
 
 pub const horizon = -170.0
 
@@ -25,18 +26,11 @@ pub fn size_at(place: Vector) -> F64 {
 // centimeter.
 pub data Camera { focus: Vector, zoom: F64, window: Vector }
 
-// What lies over the canvas during an offer, in pixels: the top of the panel that asks the
-// question, and the bottom left corner of the buttons at the top right.
-pub data Overlay { panel_top: F64, tools_corner: Vector }
-
-// What lies over it while the player has the controls: the bottom right corner of the progress
-// panel at the top left, that same corner of the buttons, and the top of the controls.
-pub data Panels { progress_corner: Vector, tools_corner: Vector, dock_top: F64 }
-
-pub fn Camera.framing(evening: Evening, window: Vector, overlay: Overlay? = none) -> Camera {
+pub fn Camera.framing(evening: Evening, window: Vector, panels: Panels? = none) -> Camera {
   match evening.phase {
     :waiting => title_shot(on_stage(evening.kelpie.position), window)
-    :offering(_) if overlay is some(cover) => offer_shot(evening, window, cover)
+    :offering(_) if panels is some(covers) and covers.dock == :question =>
+      offer_shot(evening, window, covers)
     :judged(_) | :over(_) =>
       two_shot(evening, window, 520.0, if window.x < 640.0 { 0.45 } else { 0.52 })
     else => two_shot(evening, window, 560.0, footing(window, evening))
@@ -62,16 +56,16 @@ fn title_shot(kelpie: Vector, window: Vector) -> Camera {
 const offer_reach = 240.0
 const offer_height = 250.0
 
-// A warning only counts if it can be seen, so this keeps the whole kelpie clear of the overlay.
-fn offer_shot(evening: Evening, window: Vector, overlay: Overlay) -> Camera {
+// A warning only counts if it can be seen, so this keeps the whole kelpie clear of the panels.
+fn offer_shot(evening: Evening, window: Vector, panels: Panels) -> Camera {
   kelpie = on_stage(evening.kelpie.position)
   player = on_stage(evening.player.position)
   left = min(kelpie.x - offer_reach, player.x - 100.0)
   right = max(kelpie.x + offer_reach, player.x + 100.0)
-  ground = min(0.7 * window.y, overlay.panel_top - 12.0)
+  ground = min(0.7 * window.y, panels.dock_top - 12.0)
 
   // The pair can fit either under the buttons or beside them.
-  corner = overlay.tools_corner
+  corner = panels.tools_corner
   under = (ground - corner.y) / offer_height
   beside = min(ground / offer_height, (2.0 * corner.x - window.x) / (right - left))
   closest = min(window.x / (right - left), window.y / 512.0)
@@ -116,6 +110,7 @@ fn two_shot(evening: Evening, window: Vector, height: F64, ground: F64) -> Camer
 // panels.
 pub fn Camera.clear_of(self, panels: Panels?, evening: Evening) -> Camera {
   covers = panels else return self
+  if covers.dock != :controls { return self }
   pivot = xy(@window.x / 2.0, @ground(covers, evening))
   view = @raised_to(pivot.y, evening).abreast_of(evening.player.position)
   var share = 1.0

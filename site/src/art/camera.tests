@@ -3,7 +3,9 @@ import ../rules/fixtures { at_work, run }
 import ../rules/player { Intent }
 import ../rules/rides
 import ../rules/signs { Part, Sign }
-import ./panels { largest_progress_corner, progress_corner, question_heights, tools_corner }
+import ./panels {
+  largest_progress_corner, progress_corner, question_heights, question_in, tools_corner,
+}
 import ./pose { Pose }
 import ./skeleton { Leg, Skeleton }
 
@@ -61,11 +63,11 @@ fn corners_of_every_offer() -> List<Vector> {
   [low, xy(low.x, high.y), xy(high.x, low.y), high]
 }
 
-fn expect_signs_clear(evening: Evening, points: [Vector], window: Vector, tools: Vector, top: F64) {
-  camera = Camera.framing(evening, window, overlay: Overlay { panel_top: top, tools_corner: tools })
+fn expect_signs_clear(evening: Evening, points: [Vector], window: Vector, panels: Panels) {
+  camera = Camera.framing(evening, window, panels: panels)
   for pixel in points.map(point => camera.pixel_of(point)) {
-    expect 0.0 < pixel.x < window.x and 0.0 < pixel.y < top
-    expect pixel.x < tools.x or pixel.y > tools.y
+    expect 0.0 < pixel.x < window.x and 0.0 < pixel.y < panels.dock_top
+    expect pixel.x < panels.tools_corner.x or pixel.y > panels.tools_corner.y
   }
 
   // An ear, which is 27 centimeters long, is never shrunk to a speck to make it fit.
@@ -84,11 +86,11 @@ test "wherever an offer is made, its signs are in the window and nothing is in f
 
   for width in 320..=2560 by 40 {
     for height in 320..=1440 by 40 {
-      for has_touch_screen in [false, true] {
-        window = xy(F64(width), F64(height))
-        tools = tools_corner(window, has_touch_screen)
-        for question_height in question_heights {
-          expect_signs_clear(evening, points, window, tools, window.y - question_height)
+      window = xy(F64(width), F64(height))
+      for question_height in question_heights {
+        for has_touch_screen in [false, true] {
+          panels = question_in(window, question_height, has_touch_screen)
+          expect_signs_clear(evening, points, window, panels)
         }
       }
     }
@@ -98,8 +100,8 @@ test "wherever an offer is made, its signs are in the window and nothing is in f
 test "a panel that fills the window doesn't turn the picture over" {
   evening = offered_at(xy(0.0, 2.0), xy(5.0, 2.0))
   window = xy(100.0, 100.0)
-  overlay = Overlay { panel_top: each(0.0, 12.0), tools_corner: tools_corner(window, false) }
-  expect Camera.framing(evening, window, overlay: overlay).zoom > 0.0
+  panels = question_in(window, each(100.0, 88.0), false)
+  expect Camera.framing(evening, window, panels: panels).zoom > 0.0
 }
 
 test "it draws back from the progress panel no further than it must, and their feet stay put" {
@@ -112,7 +114,13 @@ test "it draws back from the progress panel no further than it must, and their f
   )
 
   framed = Camera.framing(evening, window)
-  panels = Panels { progress_corner: corner, tools_corner: xy(window.x, 0.0), dock_top: window.y }
+  panels = Panels {
+    dock: :controls,
+    progress_corner: corner,
+    tools_corner: xy(window.x, 0.0),
+    dock_top: window.y,
+  }
+
   cleared = framed.clear_of(panels, evening)
   expect (100.0 * cleared.zoom / framed.zoom).to_fixed(0) == percent
   feet = on_stage(evening.player.position)
@@ -123,6 +131,7 @@ test "panels that leave no room between them don't turn the picture over" {
   evening = Evening { ..Evening.begin(Bond {}, 1), phase: :working }
   window = xy(each(1.0, 100.0, 320.0), each(1.0, 100.0))
   panels = Panels {
+    dock: :controls,
     progress_corner: largest_progress_corner(window),
     tools_corner: tools_corner(window, true),
     dock_top: each(-20.0, 12.0),

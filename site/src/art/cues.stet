@@ -8,9 +8,10 @@ import ../rules/evening { Evening }
 import ../rules/pressure { hold_ms }
 import ../rules/steps { Step }
 import ../rules/vector { Vector, xy }
-import ./camera { Camera, Panels }
+import ./camera { Camera }
 import ./marks { gold }
 import ./paint { Pen, rgb }
+import ./panels { Panels }
 
 const good = "#7fe0c0"
 const bad = "#ff9582"

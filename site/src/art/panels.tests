@@ -1,7 +1,6 @@
 // The sizes of the page's panels, for the tests that have no page to measure. layout.tests sees
 // that the real ones are no larger.
-import ../rules/vector { Vector, xy }
-import ./camera { Panels }
+import ../rules/vector { xy }
 
 pub type Form = folded | compact | full
 
@@ -54,6 +53,7 @@ pub const question_heights = [120.0, 200.0]
 // What lies over a touch screen's canvas while the player has the controls.
 pub fn controls_in(window: Vector, progress: Vector, dock_height: DockHeight) -> Panels {
   Panels {
+    dock: :controls,
     progress_corner: progress,
     tools_corner: tools_corner(window, true),
     dock_top: window.y - F64(dock_height),
@@ -62,4 +62,12 @@ pub fn controls_in(window: Vector, progress: Vector, dock_height: DockHeight) ->
 
 pub fn usual_controls_in(window: Vector) -> Panels {
   controls_in(window, progress_corner(form_in(window), false), usual_dock_height(window))
+}
+
+pub fn question_in(window: Vector, height: F64, has_touch_screen: Bool) -> Panels {
+  Panels {
+    dock: :question,
+    dock_top: window.y - height,
+    tools_corner: tools_corner(window, has_touch_screen),
+  }
 }

@@ -4,12 +4,13 @@ import ../rules/evening { Evening }
 import ../rules/vector { Vector }
 import ./backdrop
 import ./beach
-import ./camera { Camera, Overlay, Panels }
+import ./camera { Camera }
 import ./creature { Creature }
 import ./cues
 import ./figure { Figure }
 import ./marks
 import ./paint { Pen }
+import ./panels { Panels }
 
 pub data Scene {
   camera: Camera,
@@ -25,14 +26,7 @@ pub fn Scene.new(evening: Evening, window: Vector) -> Scene {
   Scene { camera: Camera.framing(evening, window) }
 }
 
-pub fn Scene.follow(
-  edit self,
-  evening: Evening,
-  window: Vector,
-  overlay: Overlay?,
-  panels: Panels?,
-  seconds: F64,
-) {
+pub fn Scene.follow(edit self, evening: Evening, window: Vector, panels: Panels?, seconds: F64) {
   @time += seconds
   aurora_due = if is_crossing(evening) { 1.0 } else { 0.0 }
   @offshore = min(aurora_due, @offshore + seconds * max(0.0, -evening.kelpie.position.y) / 20.0)
@@ -40,7 +34,7 @@ pub fn Scene.follow(
   @darkness += (max(evening.darkness(), aurora_due) - @darkness) * paint.easing(1.5, seconds)
   @creature.follow(evening, @time, seconds)
   @figure.follow(evening, @time, seconds)
-  goal = Camera.framing(evening, window, overlay: overlay)
+  goal = Camera.framing(evening, window, panels: panels)
   @camera.drift_toward(goal.clear_of(panels, evening), seconds)
   @keep_clear(evening, panels)
 }

@@ -28,7 +28,7 @@ fn Frame.play(edit self, asked: [Intent], panels: Panels, check: fn(Frame)) {
       | :shifted(_, _)
       | :bolting
       | :leaving
-    @scene.follow(@evening, window, none, if is_afoot { some(panels) } else { none }, 0.05)
+    @scene.follow(@evening, window, if is_afoot { some(panels) } else { none }, 0.05)
     if is_afoot { check(self) }
   }
 }
