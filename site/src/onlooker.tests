@@ -4,6 +4,7 @@
 import test_tabs { BoundingBox, BrowserTab, TestColor, css, wait }
 import ./art/camera { Camera }
 import ./art/panels { Panels }
+import ./art/shots
 import ./pixels { is_coat, is_ribbon, is_weed }
 import ./rules/evening { Evening }
 import ./rules/signs { Sign }
@@ -23,7 +24,7 @@ pub fn Onlooker.new(tab: BrowserTab, evening: Evening) -> Onlooker {
     tools_corner: xy(tools.x, tools.y + tools.height),
   }
 
-  view = Camera.framing(evening, xy(stage.width, stage.height), panels: panels)
+  view = shots.choose(evening, xy(stage.width, stage.height), panels: panels)
   Onlooker { tab, evening, view, covers: tab.bounding_boxes(css("main :not(#stage)")) }
 }
 

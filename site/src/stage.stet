@@ -3,6 +3,7 @@ import browser
 import page
 import ./art/panels { Panels }
 import ./art/scene { Scene }
+import ./art/tracking
 import ./controls
 import ./game
 import ./narration
@@ -66,10 +67,10 @@ fn animate(canvas: HTMLCanvasElement) {
     last_frame = now
     for played in 0..ms by longest_moment_ms { pass_moment(min(longest_moment_ms, ms - played)) }
 
-    // Longer advice makes the controls taller, and the picture has to make way in the same frame.
+    // The panels are measured again once they show this frame's advice.
     await next_draw()
     panels = measure_panels()
-    @picture.keep_clear(game.tonight, panels)
+    tracking.make_way(edit @picture.camera, game.tonight, panels)
     density = fit(canvas, window_size())
     pen.set_transform(density, 0, 0, density, 0, 0)
     @picture.draw(pen, game.tonight, panels)

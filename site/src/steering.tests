@@ -1,6 +1,8 @@
 // These play with a pointer and the real camera, which slides the beach under it.
+import ./art/camera
 import ./art/panels { usual_controls_in }
 import ./art/scene { Scene }
+import ./art/tracking
 import ./rules/bond { Bond }
 import ./rules/evening { Evening }
 import ./rules/fixtures { play_on }
@@ -15,7 +17,7 @@ fn Game.new(seed: Int, window: Vector, manner: Intent, habits: Habits = Habits {
   evening.kelpie.position = xy(-0.5, 2.0)
   evening.resume_work()
   var scene = Scene(evening, window)
-  scene.keep_clear(evening, usual_controls_in(window))
+  tracking.make_way(edit scene.camera, evening, usual_controls_in(window))
   Game { scene, evening, manner }
 }
 

@@ -11,6 +11,8 @@ import ./figure { Figure }
 import ./marks
 import ./paint { Pen }
 import ./panels { Panels }
+import ./shots
+import ./tracking
 
 pub data Scene {
   camera: Camera,
@@ -23,7 +25,7 @@ pub data Scene {
 }
 
 pub fn Scene.new(evening: Evening, window: Vector) -> Scene {
-  Scene { camera: Camera.framing(evening, window) }
+  Scene { camera: shots.choose(evening, window) }
 }
 
 pub fn Scene.follow(edit self, evening: Evening, window: Vector, panels: Panels?, seconds: F64) {
@@ -34,14 +36,7 @@ pub fn Scene.follow(edit self, evening: Evening, window: Vector, panels: Panels?
   @darkness += (max(evening.darkness(), aurora_due) - @darkness) * paint.easing(1.5, seconds)
   @creature.follow(evening, @time, seconds)
   @figure.follow(evening, @time, seconds)
-  goal = Camera.framing(evening, window, panels: panels)
-  @camera.drift_toward(goal.clear_of(panels, evening), seconds)
-  @keep_clear(evening, panels)
-}
-
-// The camera lags behind its goal, and nobody may slip out of sight meanwhile.
-pub fn Scene.keep_clear(edit self, evening: Evening, panels: Panels?) {
-  @camera = @camera.clear_of(panels, evening)
+  tracking.follow(edit @camera, evening, window, panels, seconds)
 }
 
 pub fn Scene.draw(self, pen: Pen, evening: Evening, panels: Panels?) {
