@@ -7,6 +7,7 @@ import ./game
 import ./hud
 import ./invitation
 import ./notebook { Notebook }
+import ./pause
 import ./rules/attempts
 import ./rules/bond { Bond }
 import ./rules/evening { Evening }
@@ -51,8 +52,8 @@ view Page() {
       <hud.Dock/>
     }
     <Tools/>
-    if notebook.is_open { <Notebook/> }
-    if trial_list.is_open { <TrialList/> }
+    if pause.reading == :notebook { <Notebook/> }
+    if pause.reading == :trial_list { <TrialList/> }
     <dialog.ConfirmDialog/>
   </main>
 }

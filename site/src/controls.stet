@@ -86,20 +86,11 @@ pub fn cancel_pointer(event: PointerEvent) {
   release_pointer(event)
 }
 
-// Lets go of everything for a pause, which is never a release.
+// Forgets every key and pointer that's held.
 pub fn let_go() {
   for code in @held_keys { @dropped_keys.add(code) }
   @held_keys = Set<Text>()
   @pointers.clear()
-  play.interrupt()
-}
-
-// A key that's let go in another window is never reported.
-task let_go_on_leaving {
-  loop {
-    await Window.wait_for(["blur", "visibilitychange"])
-    let_go()
-  }
 }
 
 // Each evening starts with the player's eyes down and the brush away.

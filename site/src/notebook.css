@@ -1,7 +1,5 @@
 .notebook { width: min(56rem, 100vw - 1rem); max-width: none; max-height: 88dvh; margin-top: 6dvh; color: var(--cream); background: #121a34; border: 1px solid var(--hairline) }
 
-header { display: flex; align-items: center; justify-content: space-between }
-h2 { font-size: 1.7rem }
 p { margin-block: 0.75rem; color: var(--mist) }
 ol { margin: 0; padding-inline-start: 1.2rem; font: 1.05rem / 1.4 var(--font-heading) }
 ol li { margin-block: 0.75rem }

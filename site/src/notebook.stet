@@ -1,5 +1,4 @@
 // The player's notebook. The evening waits while it's open.
-import icons { Icon }
 import widgets/dialog
 import widgets/shortcuts
 import widgets/tabs
@@ -7,6 +6,7 @@ import ./controls
 import ./game
 import ./hud { Bar }
 import ./invitation
+import ./pause
 import ./portrait { Portrait, ShapePortrait }
 import ./rules/bond { Bond, crossing_trust }
 import ./rules/habits { Behavior, learned_strength }
@@ -22,24 +22,15 @@ table Chapter | title: Str {
   habits      | "Habits"
 }
 
-pub var is_open = false
 var chapter = Chapter.method
 
 pub fn open() {
-  // A key that's let go inside the dialog may never be reported.
-  controls.let_go()
   if game.tonight.phase is :offering(_) { @chapter = :signs }
-  @is_open = true
+  pause.open(:notebook)
 }
 
 pub view Notebook() {
-  <dialog.Dialog class="notebook" aria-label="Your notebook" on.close={@is_open = false}>
-    <header>
-      <h2>"Your notebook"</h2>
-      <button class="icon" aria-label="Close" on.click={@is_open = false}>
-        <Icon name={icons.x}/>
-      </button>
-    </header>
+  <pause.Dialog class="notebook" aria-label="Your notebook" heading="Your notebook">
     <tabs.Tabs
       id="chapters"
       aria-label="Chapters"
@@ -57,7 +48,7 @@ pub view Notebook() {
         :habits => <Record bond={game.tonight.bond}/>
       }
     </tabs.Panel>
-  </dialog.Dialog>
+  </pause.Dialog>
 }
 
 view Method() {
@@ -169,6 +160,6 @@ action start_over() {
     is_destructive: true,
   ) {
     play.start_over()
-    @is_open = false
+    pause.close()
   }
 }

@@ -7,11 +7,10 @@ import ./art/tracking
 import ./controls
 import ./game
 import ./narration
-import ./notebook
+import ./pause
 import ./rules/play
 import ./rules/player { longest_moment_ms }
 import ./rules/vector { Vector, xy }
-import ./trial_list
 
 var picture = Scene(game.tonight, window_size())
 
@@ -49,10 +48,7 @@ fn fit(canvas: HTMLCanvasElement, size: Vector) -> F64 {
 // A slow frame is steered a moment at a time, or a stride could overshoot the pointer and turn
 // back.
 fn pass_moment(ms: Int) {
-  if not (notebook.is_open or trial_list.is_open) {
-    play.advance(controls.next_intent(@picture.camera), ms)
-  }
-
+  if pause.reading is none { play.advance(controls.next_intent(@picture.camera), ms) }
   @picture.follow(game.tonight, window_size(), measure_panels(), F64(ms) / 1000.0)
 }
 

@@ -1,36 +1,31 @@
 // The list from which a trial is started. The evening waits while it's open.
 import icons { Icon }
-import widgets/dialog
 import widgets/shortcuts { Command }
 import ./coaching
 import ./controls
 import ./game
+import ./pause { Reading }
 import ./rules/attempts
 import ./rules/play
 import ./rules/trials { Trial }
 
-pub const commands: List<Command<Bool>> = [
-  Command { id: true, label: "Ask for a trial", keys: "t" },
+pub const commands: List<Command<Reading>> = [
+  Command { id: :trial_list, label: "Ask for a trial", keys: "t" },
 ]
 
-pub var is_open = false
 var listener = shortcuts.Listener()
 
 fn open() {
-  if game.tonight.phase is :on_trial(_, _) { return }
-
-  // A key that's let go inside the dialog may never be reported.
-  controls.let_go()
-  @is_open = true
+  if game.tonight.phase is not :on_trial(_, _) { pause.open(:trial_list) }
 }
 
 pub fn press_key(event: KeyEvent) {
-  if @listener.press(event, commands) is not none and not event.repeat { open() }
+  if @listener.press(event, commands) == :trial_list and not event.repeat { open() }
 }
 
 fn start(trial: Trial) {
   play.start_trial(trial)
-  @is_open = false
+  pause.close()
 }
 
 pub view Opener() {
@@ -46,17 +41,11 @@ pub view Opener() {
 }
 
 pub view TrialList() {
-  <dialog.Dialog class="trial-list" aria-label="Trials" on.close={@is_open = false}>
-    <header>
-      <h2>"Three trials"</h2>
-      <button class="icon" aria-label="Close" on.click={@is_open = false}>
-        <Icon name={icons.x}/>
-      </button>
-    </header>
+  <pause.Dialog class="trial-list" aria-label="Trials" heading="Three trials">
     <ul>
       for trial in Trial.all { <Entry trial={trial}/> }
     </ul>
-  </dialog.Dialog>
+  </pause.Dialog>
 }
 
 view Entry(trial: Trial) {
