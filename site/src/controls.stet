@@ -107,20 +107,22 @@ fn obey(order: Order) {
   }
 }
 
-// A browser makes no click of a tap while another finger is down, so then the touch itself counts.
-pub fn is_second_finger(event: PointerEvent) -> Bool {
-  event.touch and @pointers.any(pointer => pointer.is_finger)
-}
-
-view OrderButton(order: Order, label: Str, is_on: Bool, children: view()) {
+// A button that one thumb can tap while the other is walking. A browser makes no click of a tap
+// while another finger is down, so then the touch itself counts.
+pub view ThumbButton(on.press, children: view(), ...button) {
   <button
-    aria-label={label}
-    aria-pressed={is_on}
-    on.click={obey(order)}
-    on.pointerdown={if is_second_finger(event) { obey(order) }}
+    on.click={on.press()}
+    on.pointerdown={if event.touch and @pointers.any(pointer => pointer.is_finger) { on.press() }}
+    ...
   >
     children()
   </button>
+}
+
+view OrderButton(order: Order, label: Str, is_on: Bool, children: view()) {
+  <ThumbButton aria-label={label} aria-pressed={is_on} on.press={obey(order)}>
+    children()
+  </ThumbButton>
 }
 
 pub view Buttons() {

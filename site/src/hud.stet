@@ -50,15 +50,14 @@ pub view Progress() {
       <h2>"Evening {game.tonight.bond.evenings}"</h2>
       <p>"It's {game.tonight.mood.name} · {@seconds_left}s of light"</p>
     </header>
-    <button
+    <controls.ThumbButton
       class="fold"
       aria-label="Lessons and goal"
       aria-expanded={not @is_folded}
-      on.click={@is_unfolded = not @is_unfolded}
-      on.pointerdown={if controls.is_second_finger(event) { @is_unfolded = not @is_unfolded }}
+      on.press={@is_unfolded = not @is_unfolded}
     >
       <Icon name={if @is_folded { icons.chevron_down } else { icons.chevron_up }}/>
-    </button>
+    </controls.ThumbButton>
     <dl>
       <Bar label="Trust" amount={game.tonight.bond.trust} goal={crossing_trust}/>
       for behavior in Behavior.all if behavior.is_lesson {

@@ -29,15 +29,10 @@ fn start(trial: Trial) {
 }
 
 pub view Opener() {
-  <button
-    aria-label="Trial"
-    aria-haspopup="dialog"
-    on.click={open()}
-    on.pointerdown={if controls.is_second_finger(event) { open() }}
-  >
+  <controls.ThumbButton aria-label="Trial" aria-haspopup="dialog" on.press={open()}>
     <Icon name={icons.flag}/>
     "Trial" <kbd>"T"</kbd>
-  </button>
+  </controls.ThumbButton>
 }
 
 pub view TrialList() {
