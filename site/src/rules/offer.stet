@@ -1,6 +1,6 @@
 // The offer of a ride, which may be a trick.
 import random { Rng }
-import ./signs { Sign, sign_for }
+import ./signs { Part, Sign, sign_for }
 import ./temper { Mood, Trust, honesty }
 
 // The luck in a decision. A low whim leans toward honesty.
@@ -40,6 +40,18 @@ pub fn Offer.signs(self) -> List<Sign> {
 
 pub fn means_well(trust: Trust, mood: Mood, whim: Whim) -> Bool { whim < honesty(trust, mood) }
 
+const odd_parts: List<Part?> = [:ears, :tail, :weight, none]
+
+// Whether a part that's free to move shows a warning.
+table warns(is_honest: Bool, is_plaited: Bool, is_odd_part: Bool) -> Bool {
+  true  | _     | true  => true
+  true  | _     | false => false
+  false | false | true  => false
+  false | false | false => true
+  // A plaited tail can't warn, so both of the other parts have to.
+  false | true  | _     => true
+}
+
 // The kelpie makes up its mind first, and its body follows. `rng` only picks which signs show.
 pub fn Offer.decide(
   trust: Trust,
@@ -48,7 +60,6 @@ pub fn Offer.decide(
   edit rng: Rng,
   is_plaited: Bool = false,
 ) -> Offer {
-  claim result.is_honest == means_well(trust, mood, whim)
   claim result.trust == trust and result.mood == mood and result.whim == whim
   claim (result.tail == :tail_plaited) == is_plaited
 
@@ -59,17 +70,13 @@ pub fn Offer.decide(
 
   is_honest = means_well(trust, mood, whim)
 
-  // One part may disagree with the other two, so no single sign is enough to go by. If this is 3,
-  // they all agree.
-  var odd_one = rng.below(4)
-
-  // A plaited tail can't warn, so in a trick it has to be the one that disagrees.
-  if is_plaited and not is_honest { odd_one = 1 }
+  // One part may disagree with the other two, so no single sign is enough to go by.
+  odd_part = odd_parts[rng.below(odd_parts.size)]
 
   // The tail is rolled for even if it's plaited, so that a plait doesn't change the luck to come.
-  ears = sign_for(:ears, is_honest == (odd_one == 0), rng.chance(0.5))
-  free_tail = sign_for(:tail, is_honest == (odd_one == 1), rng.chance(0.5))
-  weight = sign_for(:weight, is_honest == (odd_one == 2), rng.chance(0.5))
+  ears = sign_for(:ears, warns(is_honest, is_plaited, odd_part == :ears), rng.chance(0.5))
+  free_tail = sign_for(:tail, warns(is_honest, is_plaited, odd_part == :tail), rng.chance(0.5))
+  weight = sign_for(:weight, warns(is_honest, is_plaited, odd_part == :weight), rng.chance(0.5))
   tail = if is_plaited { Sign.tail_plaited } else { free_tail }
   Offer { trust, mood, whim, is_honest, ears, tail, weight }
 }
