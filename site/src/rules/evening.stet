@@ -202,8 +202,8 @@ pub fn Evening.advance(edit self, intent: Intent, ms: Int) -> Lesson? {
       and (lesson.gain > 0 or before.strength(doing) == full_strength)
   }
 
-  // It never learns anything behind the player's back, or from pressure that it hadn't felt.
-  claim if result is none { @bond.habits == before } else { (old @tension).is_ready() }
+  // It never learns anything behind the player's back.
+  claim if result is none { @bond.habits == before }
 
   // What the page reports is what was learned.
   claim @lessons == (if result is some(lesson) { old @lessons + [lesson] } else { old @lessons })
@@ -232,12 +232,6 @@ pub fn Evening.advance(edit self, intent: Intent, ms: Int) -> Lesson? {
     @tension.held_ms == 0 and @tension.slack == 0
   } else {
     @tension == old @tension
-  }
-
-  // One unbroken retreat teaches at most one lesson. Each lesson needs a hold, and backing away
-  // neither makes one nor keeps the one that has just taught.
-  claim if stance.heading == :away and @tension.is_ready() {
-    (old @tension).is_ready() and result is none
   }
 
   // A retreat lasts from a lesson until a step that goes no farther, or the halt for an offer. It

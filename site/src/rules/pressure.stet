@@ -102,8 +102,7 @@ pub fn Tension.feel(
   is_giving_ground: Bool,
   ms: Int,
 ) -> Bool {
-  claim if result { after < before and (old self).is_ready() and not @is_ready() }
-  claim if (old self).is_ready() and before - after >= release_drop { result }
+  // A release is exactly an easing off that comes after a whole hold.
   claim result == (old @held_ms >= 1500 and eases_off(old self, before, after))
 
   // A hold grows with the time that it's felt for, and anything else ends it. Giving ground ends

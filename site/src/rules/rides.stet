@@ -93,7 +93,8 @@ pub fn awaits_answer(evening: Evening) -> Bool {
 
 // Does nothing unless an offer is waiting for its answer.
 pub fn answer(edit evening: Evening, is_accepted: Bool) {
-  // The answer is judged by the offer that was shown, whatever the kelpie feels by now.
+  // The answer is judged by the offer that was shown, whatever the kelpie feels by now. None counts
+  // until the player has had a second in which to see its signs.
   claim if old evening.phase is :offering(shown) and old evening.offer_shown_ms >= 1000 {
     evening.phase.verdict() == Verdict {
       offer: shown,
@@ -102,9 +103,6 @@ pub fn answer(edit evening: Evening, is_accepted: Bool) {
   } else {
     identical(evening, old evening)
   }
-
-  // Nobody is soaked, or snubs it, before they've had a second in which to see its signs.
-  claim if old evening.offer_shown_ms < 1000 { identical(evening, old evening) }
 
   // No ride crosses the loch until all three trials are passed, and no answer passes one.
   claim if not has_passed_all(old evening.bond.best_times) {
