@@ -2,11 +2,12 @@
 import random { Rng }
 import ./attempts { Failure }
 import ./bond { Bond }
-import ./habits { Behavior, full_strength }
+import ./habits { Behavior }
 import ./kelpie { Kelpie, Nerves }
 import ./offer { Offer }
 import ./player { Intent, Player }
-import ./pressure { Pressure, Stance, Tension, eases_off, noticed_pressure }
+import ./pressure { Pressure, Tension, noticed_pressure }
+import ./promises { Instant }
 import ./rides { Verdict }
 import ./steps { Step }
 import ./temper { Mood }
@@ -140,213 +141,48 @@ pub fn Evening.taught(self, behavior: Behavior) -> Int {
   @lessons.filter(lesson => lesson.behavior == behavior).sum(lesson => lesson.gain)
 }
 
-// The player once they've followed `intent` for a moment.
-spec fn Evening.player_after(self, intent: Intent, ms: Int) -> Player {
-  var player = @player
-  holds_brush = intent.holds_brush and @bond.allows_brush()
-  player.walk(Intent { ..intent, holds_brush }, @kelpie.position, F64(ms) / 1000.0)
-  player
-}
-
-// Their stance then, if the kelpie stays where it is.
-pub spec fn Evening.stance_after(self, intent: Intent, ms: Int) -> Stance {
-  @kelpie.sense(@player_after(intent, ms))
-}
-
-// The pressure that any easing in that moment is measured from. A step that isn't the player's own
-// counts as already taken, which leaves only their gaze, pace and brush to ease it.
-spec fn Evening.pressure_before(self, intent: Intent, ms: Int) -> Pressure {
-  (now, next) = (@kelpie.sense(@player), @stance_after(intent, ms))
-  if intent.is_own_step { return now.pressure() }
-  Stance {
-    ..next,
-    pace: now.pace,
-    is_looking: now.is_looking,
-    holds_brush: now.holds_brush,
-  }.pressure()
-}
-
-// Whether that moment's step takes them farther from it, by more than a rounding error.
-spec fn Evening.goes_farther(self, intent: Intent, ms: Int) -> Bool {
-  @kelpie.distance_to(@player_after(intent, ms)) > @kelpie.distance_to(@player) + 1e-12
-}
-
-// What a moment of `intent` makes of a trial's step, once both of them have moved.
-spec fn Evening.progress_after(self, step: Step, intent: Intent, ms: Int) -> steps.Progress {
-  var moved = self
-  moved.walk(intent, F64(ms) / 1000.0)
-  step.guide(edit moved.kelpie, moved.player, F64(ms) / 1000.0)
-  step.after(moved.kelpie, moved.player, ms)
-}
-
 // Lets a moment pass, and returns what was learned if the player released the pressure in it.
+// promises.stet spells out each claim, under the same headings.
 pub fn Evening.advance(edit self, intent: Intent, ms: Int) -> Lesson? {
   require ms > 0
-  spec before = old @bond.habits
-  spec doing = old @kelpie.behavior
-  spec stance = (old self).stance_after(intent, ms)
-  spec felt = stance.pressure()
-  spec is_on_trial = old @phase is :on_trial(_, _)
-  spec keeps_retreating = old @player.is_retreating and (old self).goes_farther(intent, ms)
-  spec felt_before = (old self).pressure_before(intent, ms)
-  spec has_eased_off = eases_off(old @tension, felt_before, felt)
+  spec moment = Instant { before: old self, intent, ms }
 
-  // Releasing pressure strengthens only the behavior happening at that moment.
-  claim every other: Behavior {
-    other == doing or @bond.habits.strength(other) == before.strength(other)
-  }
+  // Lessons
+  claim moment.teaches_exactly_on_a_release(result)
+  claim moment.leaves_other_habits_alone(self)
+  claim moment.strengthens_by_its_lesson(self, result)
+  claim moment.records_its_lesson(self, result)
+  claim moment.teaches_by_no_unchosen_step(result)
 
-  claim if result is some(lesson) {
-    lesson.behavior == doing
-      and @bond.habits.strength(doing) == before.strength(doing) + lesson.gain
-      and (lesson.gain > 0 or before.strength(doing) == full_strength)
-  }
+  // Holds and retreats
+  claim moment.builds_or_ends_the_hold(self)
+  claim moment.carries_a_retreat_at_work(self, result)
+  claim moment.carries_a_retreat_elsewhere(self)
+  claim moment.gives_a_retreat_no_hold(self, result)
 
-  // It never learns anything behind the player's back.
-  claim if result is none { @bond.habits == before }
+  // The course of the evening
+  claim moment.spends_light_only_on_work(self)
+  claim moment.stops_work_only_for_cause(self)
+  claim moment.changes_the_bond_only_by_work(self)
 
-  // What the page reports is what was learned.
-  claim @lessons == (if result is some(lesson) { old @lessons + [lesson] } else { old @lessons })
+  // Offers
+  claim moment.decides_an_offer_as_work_stops(self)
+  claim moment.shows_only_a_decided_offer(self)
+  claim moment.keeps_an_offer(self)
+  claim moment.times_the_signs(self)
+  claim moment.keeps_the_verdict(self)
 
-  // There's a lesson exactly when the player eases off after a hold.
-  claim (result is not none)
-    == (old @phase == :working and old @tension.held_ms >= 1500 and has_eased_off)
+  // Trials
+  claim moment.judges_a_trial(self)
+  claim moment.records_just_its_pass(self)
+  claim moment.starts_the_shape(self)
+  claim moment.ends_the_shape(self)
+  claim moment.teaches_nothing_in_a_trial(self)
+  claim moment.gives_no_unfair_pass(self)
 
-  // No step teaches that the player didn't choose. It takes a change of gaze, pace or brush.
-  claim if result is not none and not intent.is_own_step {
-    intent.is_looking != old @player.intent.is_looking
-      or intent.pace != old @player.intent.pace
-      or stance.holds_brush != old @player.intent.holds_brush
-  }
-
-  // The hold builds for as long as the kelpie feels pressure that isn't eased, and at no other
-  // time. Giving ground starts it again, unless it's already whole. Only the player's own moves
-  // during that hold count toward a fall.
-  spec gives_ground = stance.heading == :away or keeps_retreating
-  spec is_holding =
-    felt >= 30 and not has_eased_off and (not gives_ground or old @tension.held_ms >= 1500)
-  claim if old @phase == :working and @phase == :working and is_holding {
-    @tension.held_ms == min(old @tension.held_ms + ms, 1500)
-      and @tension.slack == max(0, old @tension.slack + felt_before - felt)
-  } else if old @phase == :working or is_on_trial {
-    @tension.held_ms == 0 and @tension.slack == 0
-  } else {
-    @tension == old @tension
-  }
-
-  // A retreat lasts from a lesson until a step that goes no farther, or the halt for an offer. It
-  // begins with no hold and never makes one, whatever the kelpie makes of its steps.
-  spec goes_on = result is not none or keeps_retreating
-  claim if old @phase == :working {
-    @player.is_retreating == (goes_on and @phase is not :sidling(_))
-  }
-
-  claim if is_on_trial or old @phase is :arriving | :bolting | :leaving {
-    @player.is_retreating == keeps_retreating
-  }
-
-  claim if result is not none or (keeps_retreating and old @tension.held_ms == 0) {
-    @tension.held_ms == 0
-  }
-
-  // The player gets time to teach, since only a fright, the dark or an offer stops the work.
-  claim @elapsed_ms
-    == old @elapsed_ms + (if old @phase == :working or is_on_trial { ms } else { 0 })
-  claim if old @phase == :working {
-    match @phase {
-      :working => @alarm < bolting_alarm
-      :bolting => felt > (old self).tolerance() or old @alarm >= bolting_alarm
-      :leaving => @elapsed_ms >= 70_000
-      :sidling(_) => @elapsed_ms >= (old @last_offer_ms else 0) + 12_000
-      else => false
-    }
-  }
-
-  // An offer that's showing was decided at an earlier moment, and hasn't changed since.
-  claim if @phase is :offering(offer) {
-    old @phase == :sidling(offer) or old @phase == :offering(offer)
-  }
-
-  // An offer is decided once, as the work stops, by the trust and the mood of that moment.
-  claim if @phase is :sidling(offer) and old @phase != :sidling(offer) {
-    old @phase == :working and offer.trust == @bond.trust and offer.mood == @mood
-  }
-
-  // Its tail's sign is the plait exactly when there is one.
-  claim if @phase is :sidling(offer) and old @phase != :sidling(offer) {
-    (offer.tail == :tail_plaited) == @is_plaited
-  }
-
-  // Once decided, it's neither changed nor withdrawn, and time never answers for the player.
-  claim match old @phase {
-    :sidling(offer) => @phase == :sidling(offer) or @phase == :offering(offer)
-    :offering(offer) => @phase == :offering(offer)
-    else => true
-  }
-
-  // Its signs count as showing from the moment that it's made, and no sooner.
-  claim if @phase is :offering(_) {
-    @offer_shown_ms == (if old @phase is :offering(_) { old @offer_shown_ms + ms } else { 0 })
-  }
-
-  claim @phase.verdict() == (old @phase).verdict() and @bond.has_crossed == old @bond.has_crossed
-  claim old @phase == :working or is_on_trial or (@bond == old @bond and @mood == old @mood)
-
-  // No trial changes a habit, and nor does the shape that follows one.
-  claim if old @phase is :on_trial(_, _) | :shifted(_, _) { @bond.habits == before }
-
-  // A trial is passed, or goes on, exactly when the kelpie is unafraid, there's still light, and
-  // its attention lasts. Otherwise it has failed, which costs only light unless the kelpie bolts.
-  claim if old @phase is :on_trial(step, earlier_ms) {
-    spec spent_ms = earlier_ms + ms
-    spec allowed_ms = step.trial().attention_ms(before)
-    spec is_calm_and_light = felt <= (old self).tolerance() and @elapsed_ms < 70_000
-    spec progress = (old self).progress_after(step, intent, ms)
-    if is_calm_and_light and progress is :finished and spent_ms <= allowed_ms {
-      @phase is :shifted(trial, time) and trial == step.trial() and time == spent_ms
-    } else if @phase == :bolting {
-      felt > (old self).tolerance() or old @alarm >= bolting_alarm
-    } else if is_calm_and_light and progress is :next(next) and spent_ms < allowed_ms {
-      identical(@phase, :on_trial(next, spent_ms)) and @bond == old @bond and @mood == old @mood
-    } else {
-      @phase is :working | :leaving and @bond == old @bond and @mood == old @mood
-    }
-  } else {
-    @phase is not :on_trial(_, _) and (@phase is not :shifted(_, _) or @phase == old @phase)
-  }
-
-  // No pass is ever won from a kelpie that's afraid or has lost interest, or in the dark.
-  claim if @bond.best_times != old @bond.best_times {
-    old @phase is :on_trial(step, earlier_ms)
-      and felt <= (old self).tolerance()
-      and @elapsed_ms < 70_000
-      and earlier_ms + ms <= step.trial().attention_ms(before)
-  }
-
-  // Nothing else puts a pass or a time in the notebook, and nothing takes one out.
-  claim every other: Trial {
-    if is_on_trial and @phase is :shifted(trial, time) and trial == other {
-      @bond.best_times.ms(trial) == min(time, (old @bond.best_times).ms(trial) else time)
-    } else {
-      @bond.best_times.ms(other) == (old @bond.best_times).ms(other)
-    }
-  }
-
-  // The shape lasts three seconds, and only then is it back at work, where an offer may come.
-  claim if @phase is :shifted(_, _) and is_on_trial { @shape_shown_ms == 0 }
-  claim if old @phase is :shifted(_, _) {
-    @shape_shown_ms == old @shape_shown_ms + ms
-      and @phase == (if @shape_shown_ms >= 3000 { :working } else { old @phase })
-  }
-
-  // The tail is plaited exactly from a pass of Groom until the next bolt.
-  claim if is_on_trial and @phase is :shifted(:groom, _) {
-    @is_plaited
-  } else if @phase == :bolting and old @phase != :bolting {
-    not @is_plaited
-  } else {
-    @is_plaited == old @is_plaited
-  }
+  // The plait
+  claim moment.plaits_from_groom_to_bolt(self)
+  claim moment.makes_the_plait_a_sign(self)
 
   seconds = F64(ms) / 1000.0
   match copy @phase {
@@ -495,22 +331,4 @@ fn Evening.bolt(edit self) {
   @is_plaited = false
   @kelpie.face(@kelpie.position * 2.0 - @player.position)
   @break_off(:bolting)
-}
-
-// A plait changes no habit, and neither trust nor mood: any moment leaves them the same with one as
-// without. The game never calls this, which is only here to be proved.
-pub fn plait_is_for_looks(evening: Evening, intent: Intent, ms: Int) -> Bool {
-  require ms > 0
-  claim result
-
-  var plaited = Evening { ..evening, is_plaited: true }
-  var plain = Evening { ..evening, is_plaited: false }
-  _ = plaited.advance(intent, ms)
-  _ = plain.advance(intent, ms)
-  prove plaited.bond == plain.bond and plaited.mood == plain.mood by {
-    unfold Evening.advance
-    cases evening.phase
-  }
-
-  plaited.bond == plain.bond and plaited.mood == plain.mood
 }
