@@ -155,7 +155,7 @@ fn Horse.tail(self) {
 }
 
 // The plait goes over the hind legs, so that no stride hides it. Its ribbon is tied at the top as
-// well as the end, since the loch or the tag may cover the end.
+// well as the end, since the loch may cover the end.
 fn Horse.plait(self) {
   knots = @bones.plait()
   end = knots[knots.size - 1]

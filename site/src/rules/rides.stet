@@ -41,8 +41,8 @@ spec fn has_passed_all(times: BestTimes) -> Bool {
   times.lead is not none and times.stay is not none and times.groom is not none
 }
 
-// The first offer comes 25 seconds into the very first evening. A gentle kelpie has nothing left to
-// learn or to show, so it offers more often.
+// An evening's first offer falls due after 25 seconds, even on the very first. A gentle kelpie has
+// nothing left to learn or to show, so it offers sooner and more often.
 pub fn is_due(evening: Evening) -> Bool {
   // The quicker offers wait for all three trials.
   claim if result and not has_passed_all(evening.bond.best_times) {
