@@ -109,8 +109,8 @@ fn ring(pen: Pen, center: Vector, share: F64, color: Str) {
   pen.stroke()
 }
 
-// An arrow points down at the next mark. If that's out of the window, or far from the tag's row, the
-// arrow goes at the end of that row, and points the way.
+// An arrow points down at the next mark. If that's out of the window, or far from the tag's row,
+// the arrow goes at the end of that row, and points the way.
 fn signpost(pen: Pen, view: Camera, row: F64, step: Step, evening: Evening) {
   if step is :brush(_, _) { return }
   place = step.mark(evening.kelpie, evening.player)

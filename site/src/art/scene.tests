@@ -1,6 +1,7 @@
 // These follow generated play frame by frame, and work out by geometry what the panels would hide.
 import ../rules/attempts
 import ../rules/bond { Bond }
+import ../rules/evening { Phase }
 import ../rules/fixtures { Moves, at_work, intents, play_on, schooled, started }
 import ../rules/habits { Habits }
 import ../rules/player { Intent }
@@ -8,6 +9,10 @@ import ../rules/trials { Trial }
 import ../rules/vector { xy }
 import ./panels {
   DockHeight, controls_in, form_in, largest_progress_corner, progress_corner, usual_dock_height,
+}
+
+fn has_controls(phase: Phase) -> Bool {
+  phase is :arriving | :working | :on_trial(_, _) | :shifted(_, _) | :bolting | :leaving
 }
 
 // An evening, and the picture that's following it.
@@ -22,12 +27,7 @@ fn Frame.play(edit self, asked: [Intent], panels: Panels, check: fn(Frame)) {
   window = copy @scene.camera.window
   for intent in asked {
     _ = play_on(edit @evening, intent)
-    is_afoot = @evening.phase is :arriving
-      | :working
-      | :on_trial(_, _)
-      | :shifted(_, _)
-      | :bolting
-      | :leaving
+    is_afoot = has_controls(@evening.phase)
     @scene.follow(@evening, window, if is_afoot { some(panels) } else { none }, 0.05)
     if is_afoot { check(self) }
   }
