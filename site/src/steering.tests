@@ -131,6 +131,18 @@ test "after a stop, four pixels is a tremble, and five is a move" {
   expect game.walks() == (pixels > 4.0)
 }
 
+test "arriving where the pointer is held counts as halting, which from a stride is a release" {
+  pace = each(Pace.all)
+  var game = at_rest()
+  game.evening.player.position.x = -4.5
+  game.manner = Intent { is_looking: true, pace }
+  expect not game.walks() and game.evening.tension.is_ready()
+  game.press(game.pixel_of(xy(-3.5, 2.0)))
+  for _ in 0..100 { game.play(50) }
+  expect game.pointer?.errand == :done
+  expect game.evening.lessons.size == Int(pace == :stride)
+}
+
 test "a slow drag is a move, and a tremble at its end isn't" {
   var game = at_rest()
   feet = game.pixel_of(game.evening.player.position)

@@ -192,6 +192,28 @@ test "fear, the dark and a lapse of attention each fail a trial in its very last
   expect (evening.phase == :leaving) == (failure == :dark)
 }
 
+test "if several things fail a trial at once, the reason is fear, and failing that the dark" {
+  charge = Intent { direction: xy(1.0, 0.0), pace: :stride, is_looking: true }
+  (intent, failure) = each((charge, Failure.fear), (Intent {}, Failure.dark))
+  var evening = Evening {
+    ..started(:stay, before_stay()),
+    phase: :on_trial(:go_behind, 14_990),
+    elapsed_ms: 69_990,
+  }
+
+  _ = evening.advance(intent, 20)
+  expect evening.failure == failure
+}
+
+test "after a failure, an offer that's due waits three seconds" {
+  var evening = Evening { ..started(:stay, before_stay()), elapsed_ms: 20_000 }
+  _ = play_out(edit evening, _ => Intent {})
+  run(edit evening, Intent {}, 2980)
+  expect evening.phase == :working
+  run(edit evening, Intent {}, 20)
+  expect evening.phase is :sidling(_)
+}
+
 test "a charge in a trial fails it, and then sends the kelpie bolting as ever" {
   var evening = started(:stay, before_stay())
   run(edit evening, Intent { direction: xy(1.0, 0.0), pace: :stride, is_looking: true }, 1000)
